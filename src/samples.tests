@@ -1,0 +1,14 @@
+// Short ways for tests to build cargo and licenses.
+import time { Date }
+import ./cargo { License, Line, PositiveQuantity, Quantity, Value }
+
+pub const today = Date { year: 2027, month: 3, day: 1 }
+
+pub fn line_of(product: Str, quantity: PositiveQuantity, value: Value = 100) -> Line {
+  Line { product, origin: "CH", quantity, value, needs_license: true }
+}
+
+pub fn license_for(id: Str, products: [Text], quantity: Quantity, days_left: Int = 30) -> License {
+  expires = today.plus_days(days_left) else panic("a test's dates are near today")
+  License { id, products: Set.of(products), origins: Set.of(["CH"]), quantity, expires }
+}
