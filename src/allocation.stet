@@ -1,0 +1,87 @@
+// Shares out the licenses' free quantities among the lines of one consignment.
+import ./cargo { Quantity }
+
+// A license is named by its position in the list of licenses.
+pub data Draw { license: Size, quantity: Quantity }
+
+// What one line asks for. Its licenses are in the order in which it should use them.
+pub data Request { quantity: Quantity, licenses: List<Size> }
+
+// What a line has been given. It has a draw, which may be 0, for each license of its request.
+pub data Share { request: Request, missing: Quantity, draws: List<Draw> }
+
+pub spec fn drawn_on(draws: [Draw], license: Int) -> Int {
+  draws.sum(draw => if draw.license == license { draw.quantity } else { 0 })
+}
+
+pub spec fn Share.fits_request(self) -> Bool {
+  @draws.sum(draw => draw.quantity) + @missing == @request.quantity
+    and @draws.size == @request.licenses.size
+    and every at, draw in @draws { draw.license == @request.licenses[at] }
+}
+
+// Says that the line has only passed over licenses that have nothing left.
+pub spec fn Share.draws_in_order(self, left: [Quantity]) -> Bool {
+  every at, draw in @draws {
+    every later in at + 1..@draws.size {
+      @draws[later].quantity == 0 or left.get(draw.license) == 0
+    }
+  }
+}
+
+spec fn Share.has_all_it_can_take(self, left: [Quantity]) -> Bool {
+  @missing == 0 or every draw in @draws { left.get(draw.license) == 0 }
+}
+
+pub type Allocation { pub readonly left: List<Quantity>, pub readonly shares: List<Share> = [] }
+  claim every share in @shares { share.fits_request() }
+  claim every share in @shares { share.draws_in_order(@left) }
+  claim every share in @shares { share.has_all_it_can_take(@left) }
+
+// What's left of a license, and all that has been drawn on it.
+pub spec fn Allocation.total(self, license: Int) -> Int {
+  (@left.get(license) else 0) + @shares.sum(share => drawn_on(share.draws, license))
+}
+
+// Returns a share for each request. `free` has the quantity that each license can give.
+pub fn allocate(requests: [Request], free: [Quantity]) -> Allocation {
+  claim result.left.size == free.size and result.shares.size == requests.size
+  claim every at, share in result.shares { share.request == requests[at] }
+  claim every license in 0..free.size { result.total(license) == free[license] }
+
+  var allocation = Allocation { left: free }
+  for request in requests { allocation.add(request) }
+  allocation
+}
+
+fn Allocation.add(edit self, request: Request) {
+  claim @left.size == old @left.size
+  claim @shares.map(share => share.request) == (old @shares).map(share => share.request) + [request]
+  claim every license in 0..@left.size { @total(license) == (old self).total(license) }
+
+  draws = request.licenses.map(license => Draw { license, quantity: 0 })
+  var share = Share { request, missing: request.quantity, draws }
+  share.fill(edit @left)
+  @shares.push(share)
+}
+
+// Takes what's missing from the line's licenses, in order, as far as they go.
+fn Share.fill(edit self, edit left: List<Quantity>) {
+  proved require @fits_request() and @draws_in_order(left)
+  claim @fits_request() and @draws_in_order(left) and @has_all_it_can_take(left)
+  claim @request == old @request and left.size == old left.size
+  claim every license in 0..left.size { left[license] <= (old left)[license] }
+  claim every license in 0..left.size {
+    left[license] + drawn_on(@draws, license) == (old left)[license] + drawn_on(old @draws, license)
+  }
+
+  for at in 0..@draws.size {
+    invariant @missing == 0 or every done in 0..at { left.get(@draws[done].license) == 0 }
+
+    license = @draws[at].license
+    taken = min(@missing, left[license])
+    @draws[at].quantity += taken
+    left[license] -= taken
+    @missing -= taken
+  }
+}
