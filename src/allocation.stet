@@ -43,7 +43,8 @@ pub spec fn Allocation.total(self, license: Int) -> Int {
   (@left.get(license) else 0) + @shares.sum(share => drawn_on(share.draws, license))
 }
 
-// Returns a share for each request. `free` has the quantity that each license can give.
+// Returns a share for each request, with as little missing as is possible. `free` has the quantity
+// that each license can give.
 pub fn allocate(requests: [Request], free: [Quantity]) -> Allocation {
   claim result.left.size == free.size and result.shares.size == requests.size
   claim every at, share in result.shares { share.request == requests[at] }
@@ -51,6 +52,10 @@ pub fn allocate(requests: [Request], free: [Quantity]) -> Allocation {
 
   var allocation = Allocation { left: free }
   for request in requests { allocation.add(request) }
+  while allocation.find_chain() is some(chain) {
+    for handover in chain.handovers { allocation.hand_over(handover, chain.quantity) }
+  }
+
   allocation
 }
 
@@ -85,3 +90,88 @@ fn Share.fill(edit self, edit left: List<Quantity>) {
     @missing -= taken
   }
 }
+
+// ## Making room
+// An early line may have emptied the only license that a later one can use, though it had others
+// to choose from. It then hands some over, and makes that up elsewhere, perhaps by a further
+// handover. This is the Edmonds-Karp method for a maximum flow.
+
+data Slot { line: Size, draw: Size }
+
+// Both slots are draws on the same license.
+data Handover { giver: Slot, taker: Slot }
+
+// Leads from a line that's short to a line that has a license with something left.
+data Chain { handovers: List<Handover>, quantity: Quantity }
+
+// Returns a shortest chain.
+fn Allocation.find_chain(self) -> Chain? {
+  var queue = Deque<Size>()
+  for line, share in @shares {
+    if share.missing > 0 { queue.push_back(line) }
+  }
+
+  var unvisited = @slots_by_license(), reached_by = Map<Size, Handover>()
+  while queue.pop_front() is some(line) {
+    for at, draw in @shares[line].draws {
+      room = @left[draw.license]
+      if room > 0 { return @trace_chain(line, room, reached_by) }
+
+      givers = unvisited.swap_remove(draw.license) else continue
+      for giver in givers {
+        if @shares[giver.line].missing > 0 or reached_by.has(giver.line) { continue }
+        reached_by[giver.line] = Handover { giver, taker: Slot { line, draw: at } }
+        queue.push_back(giver.line)
+      }
+    }
+  }
+
+  none
+}
+
+// Lists the draws that have something to hand over.
+fn Allocation.slots_by_license(self) -> Map<Size, List<Slot>> {
+  var slots = Map<Size, List<Slot>>()
+  for line, share in @shares {
+    for at, draw in share.draws {
+      if draw.quantity > 0 {
+        slots.get_or_insert(draw.license, []).push(Slot { line, draw: at })
+      }
+    }
+  }
+
+  slots
+}
+
+fn Allocation.trace_chain(
+  self,
+  last: Size,
+  room: Quantity,
+  reached_by: Map<Size, Handover>,
+) -> Chain {
+  var handovers = List<Handover>(), quantity = room, line = last
+  while reached_by.get(line) is some(handover) {
+    handovers.push(handover)
+    quantity = min(quantity, @shares[line].draws[handover.giver.draw].quantity)
+    line = handover.taker.line
+  }
+
+  Chain { handovers: handovers.reversed(), quantity: min(quantity, @shares[line].missing) }
+}
+
+fn Allocation.hand_over(edit self, handover: Handover, quantity: Quantity) {
+  require handover.giver.line != handover.taker.line
+  require @license_at(handover.giver) == @license_at(handover.taker)
+  claim @left.size == old @left.size
+  claim @shares.map(share => share.request) == (old @shares).map(share => share.request)
+  claim every license in 0..@left.size { @total(license) == (old self).total(license) }
+
+  Handover { giver, taker } = handover
+  @shares[taker.line].missing -= quantity
+  @shares[taker.line].draws[taker.draw].quantity += quantity
+  @shares[giver.line].draws[giver.draw].quantity -= quantity
+  @shares[giver.line].missing += quantity
+  @shares[giver.line].fill(edit @left)
+}
+
+fn Allocation.license_at(self, slot: Slot) -> Size { @shares[slot.line].draws[slot.draw].license }
