@@ -59,6 +59,8 @@ pub fn allocate(requests: [Request], free: [Quantity]) -> Allocation {
   allocation
 }
 
+pub fn Allocation.is_complete(self) -> Bool { @shares.all(share => share.missing == 0) }
+
 fn Allocation.add(edit self, request: Request) {
   claim @left.size == old @left.size
   claim @shares.map(share => share.request) == (old @shares).map(share => share.request) + [request]
