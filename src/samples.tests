@@ -1,6 +1,6 @@
 // Short ways for tests to build cargo and licenses.
 import time { Date }
-import ./cargo { License, Line, PositiveQuantity, Quantity, Value }
+import ./cargo { Consignment, License, Line, PositiveQuantity, Quantity, Value }
 
 pub const today = Date { year: 2027, month: 3, day: 1 }
 
@@ -11,4 +11,12 @@ pub fn line_of(product: Str, quantity: PositiveQuantity, value: Value = 100) -> 
 pub fn license_for(id: Str, products: [Text], quantity: Quantity, days_left: Int = 30) -> License {
   expires = today.plus_days(days_left) else panic("a test's dates are near today")
   License { id, products: Set.of(products), origins: Set.of(["CH"]), quantity, expires }
+}
+
+// Returns consignments of cheese, named C0, C1 and so on.
+pub fn cheese_consignments(quantities: [PositiveQuantity]) -> List<Consignment> {
+  List.filled_by(quantities.size, at => Consignment {
+    id: "C{at}",
+    lines: [line_of("CHEESE", quantities[at])],
+  })
 }
