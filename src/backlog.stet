@@ -85,3 +85,5 @@ pub fn Backlog.settle(edit self, consignment: Str, answer: Answer?) {
   @ledger.record(consignment, given)
   if given is :rejected(_) { @cursor = 0 }
 }
+
+pub fn Backlog.current_ledger(self) -> Ledger { @ledger }
