@@ -1,0 +1,101 @@
+// Reads the CSV files. A mistake anywhere refuses the whole file.
+import csv
+import time { Date }
+import unicode
+import ./cargo { Consignment, License, Line, PositiveQuantity, Quantity, Value }
+
+pub data Invalid { message: Text }
+
+pub Invalid is Shown {
+  fn text(self) -> Text { @message }
+}
+
+// An id, a product code or an origin, as it was typed.
+type Code = Text where not unicode.trim(it).is_empty(), "can't be blank"
+
+// Codes with semicolons between them.
+type Codes = Text where not code_set(it).is_empty(), "can't be blank"
+
+fn normalize(code: Str) -> Text { unicode.trim(code).upper_ascii() }
+
+fn code_set(codes: Str) -> Set<Text> {
+  Set.of(codes.split(';').map(normalize).filter(code => not code.is_empty()))
+}
+
+// Returns each row with the number of its line.
+fn read_rows<Row: csv.Csv + Owned>(text: Str) -> List<(Size, Row)> {
+  var reader = csv.named_reader(text, ',')
+  reader.rename_columns(name => name.trim().lower_ascii())
+
+  // Without this, a file with one row and no header would pass for an empty one.
+  for column in csv.column_names<Row>() {
+    if not reader.names.has(column) {
+      fail Invalid { message: "the header has no {column} column" }
+    }
+  }
+
+  var rows = List<(Size, Row)>()
+  while reader.next() {
+    if reader.row.all(cell => cell.is_blank()) { continue }  // Spreadsheets export such rows.
+    rows.push((reader.line, reader.decode<Row>(csv.RecordOptions { trim_cells: true })))
+  }
+
+  rows
+}
+
+type YesOrNo = yes | no
+
+data ManifestRow is csv.Csv {
+  consignment: Code,
+  product: Code,
+  origin: Code,
+  quantity: PositiveQuantity,
+  value: Value,
+  needs_license: YesOrNo,
+}
+
+// Rows with the same id make one consignment, which stands where the first of them does.
+pub fn read_manifest(text: Str) -> List<Consignment> {
+  var lines = Map<Text, List<Line>>()
+  for (_, row) in read_rows<ManifestRow>(text) {
+    lines.get_or_insert(normalize(row.consignment), []).push(Line {
+      product: normalize(row.product),
+      origin: normalize(row.origin),
+      quantity: row.quantity,
+      value: row.value,
+      needs_license: row.needs_license is :yes,
+    })
+  }
+
+  lines.map((id, its_lines) => Consignment { id, lines: its_lines })
+}
+
+data LicenseRow is csv.Csv {
+  license: Code,
+  products: Codes,
+  origins: Codes,
+  quantity: Quantity,
+  expires: Date,
+}
+
+pub fn read_licenses(text: Str) -> List<License> {
+  var licenses = Map<Text, License>()
+  for (line, row) in read_rows<LicenseRow>(text) {
+    id = normalize(row.license)
+
+    // A repeated row would let a license's quantity be drawn twice.
+    if licenses.has(id) {
+      fail Invalid { message: "{id} is listed again, on line {line}" }
+    }
+
+    licenses[id] = License {
+      id,
+      products: code_set(row.products),
+      origins: code_set(row.origins),
+      quantity: row.quantity,
+      expires: row.expires,
+    }
+  }
+
+  licenses.values()
+}

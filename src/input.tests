@@ -1,0 +1,54 @@
+import ./samples { license_for, line_of }
+
+const manifest_header = "consignment,product,origin,quantity,value,needs_license\n"
+const licenses_header = "license,products,origins,quantity,expires\n"
+
+test "a consignment's rows needn't be together, and codes ignore case and spaces" {
+  rows = "b,Cheese,ch,5,1.5,yes\r\nA,TEA,CH,7,0,no\r\n,,,,,\r\n B , BEEF ,CH, 2 ,100.00,yes\r\n"
+  expect read_manifest(manifest_header + rows) == [
+    Consignment { id: "B", lines: [line_of("CHEESE", 5, 1.50), line_of("BEEF", 2)] },
+    Consignment { id: "A", lines: [Line { ..line_of("TEA", 7, 0), needs_license: false }] },
+  ]
+}
+
+test "a license lists its codes between semicolons, and columns are found by name" {
+  text =
+    "Expires,License,Products,Origins,Quantity,Holder\n2027-03-31,l-1,cheese; butter;,ch,0,Ann\n"
+  expect read_licenses(text) == [license_for("L-1", ["CHEESE", "BUTTER"], 0)]
+}
+
+fn manifest_problem(row: Str) -> Text {
+  _ = read_manifest(manifest_header + row) catch e { return "{e}" }
+  "none"
+}
+
+test manifest_problem {
+  "A,TEA,CH,0,1,no"                   => "quantity: must be at least 1, on line 2"
+  "A,TEA,CH,1.5,1,no"                 => "quantity: must be a whole number, on line 2"
+  "A,TEA,CH,9223372036854775808,1,no" => "quantity: must be a whole number, on line 2"
+  "A,TEA,CH,1,-1,no"                  => "value: must be at least 0, on line 2"
+  "A,TEA,CH,1,1.005,no"               => "value: must be a number with at most 2 decimal places, on line 2"
+  "A,TEA,CH,1,1,"                     => "needs_license: is empty, but must be one of the allowed values (yes, no), on line 2"
+  " ,TEA,CH,1,1,no"                   => "consignment: can't be blank, on line 2"
+  "A,TEA"                             => "a row has a different number of cells than the header, on line 2"
+}
+
+fn licenses_problem(rows: Str) -> Text {
+  _ = read_licenses(licenses_header + rows) catch e { return "{e}" }
+  "none"
+}
+
+test licenses_problem {
+  "L,TEA,CH,1,2027-01-01\nl,TEA,CH,1,2027-01-01" => "L is listed again, on line 3"
+  "L,;,CH,1,2027-01-01"                          => "products: can't be blank, on line 2"
+  "L,TEA,CH,-1,2027-01-01"                       => "quantity: must be at least 0, on line 2"
+  "L,TEA,CH,1,2027-02-30"                        => "expires: must be a date, such as 2026-01-02, on line 2"
+}
+
+test "a file may have no rows, but it needs its header" {
+  expect read_manifest(manifest_header).is_empty()
+  expect read_manifest("") fails Invalid { message: "the header has no consignment column" }
+  expect read_manifest("A,TEA,CH,1,2,no\n") fails Invalid {
+    message: "the header has no consignment column",
+  }
+}
