@@ -3,6 +3,8 @@ import csv
 import time { Date }
 import unicode
 import ./cargo { Consignment, License, Line, PositiveQuantity, Quantity, Value }
+import ./customs { Answer }
+import ./simulator { Reply, Simulator }
 
 pub data Invalid { message: Text }
 
@@ -98,4 +100,39 @@ pub fn read_licenses(text: Str) -> List<License> {
   }
 
   licenses.values()
+}
+
+type Decision = accept | query | reject
+type Milliseconds = Int where it >= 0
+
+data AnswerRow is csv.Csv {
+  consignment: Code,
+  answer: Decision,
+  delay_ms: Milliseconds,
+  note: Text,
+}
+
+pub fn read_answers(text: Str, consignments: [Consignment]) -> Simulator {
+  known = Set.of(consignments.map(consignment => consignment.id))
+  var replies = Map<Text, Reply>()
+  for (line, row) in read_rows<AnswerRow>(text) {
+    id = normalize(row.consignment)
+    if not known.has(id) {
+      fail Invalid { message: "{id} isn't in the manifest, on line {line}" }
+    }
+
+    if replies.has(id) {
+      fail Invalid { message: "{id} is listed again, on line {line}" }
+    }
+
+    answer: Answer = match row.answer {
+      :accept => :accepted
+      :query => :queried(row.note)
+      :reject => :rejected(row.note)
+    }
+
+    replies[id] = Reply { answer, delay: Duration.from_ms(row.delay_ms) }
+  }
+
+  Simulator { replies }
 }

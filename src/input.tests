@@ -1,4 +1,4 @@
-import ./samples { license_for, line_of }
+import ./samples { cheese_consignments, license_for, line_of }
 
 const manifest_header = "consignment,product,origin,quantity,value,needs_license\n"
 const licenses_header = "license,products,origins,quantity,expires\n"
@@ -50,5 +50,24 @@ test "a file may have no rows, but it needs its header" {
   expect read_manifest("") fails Invalid { message: "the header has no consignment column" }
   expect read_manifest("A,TEA,CH,1,2,no\n") fails Invalid {
     message: "the header has no consignment column",
+  }
+}
+
+fn answers(rows: Str) -> Simulator {
+  read_answers("consignment,answer,delay_ms,note\n{rows}", cheese_consignments([1, 1, 1]))
+}
+
+test "each answer has its delay and its note" {
+  expect answers("c0,accept,0,\nC1,query,20,Why?\nC2,reject,1500,No").replies == Map.of_pairs([
+    ("C0", Reply { answer: :accepted, delay: 0s }),
+    ("C1", Reply { answer: :queried("Why?"), delay: 20ms }),
+    ("C2", Reply { answer: :rejected("No"), delay: 1.5s }),
+  ])
+}
+
+test "an answer has to be the only one for a consignment in the manifest" {
+  expect answers("C9,accept,0,") fails Invalid { message: "C9 isn't in the manifest, on line 2" }
+  expect answers("C0,accept,0,\nC0,reject,0,") fails Invalid {
+    message: "C0 is listed again, on line 3",
   }
 }

@@ -35,6 +35,10 @@ pub fn Ledger.new(licenses: [License], today: Date) -> Ledger {
   Ledger { today, licenses, free: licenses.map(license => license.quantity) }
 }
 
+pub fn Ledger.has_cleared(self, consignment: Str) -> Bool {
+  @filings.get(consignment) is some(filing) and filing.answer is some(:accepted)
+}
+
 // Says that `order` has just the licenses that suit the line, and that sooner expiry comes first.
 spec fn is_by_expiry(order: [Size], line: Line, licenses: [License], today: Date) -> Bool {
   every at in order { at < licenses.size and licenses[at].suits(line, today) }

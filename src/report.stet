@@ -1,0 +1,159 @@
+// The report of a run: what was cleared, what holds up the rest, and the licenses' balances.
+import unicode { Align }
+import ./allocation { Share }
+import ./cargo { Consignment, License, Line, Quantity }
+import ./declaration { Declaration }
+import ./ledger { Filing, Ledger }
+
+// A quantity for each license that has any, by its position.
+type Totals { by_license: Map<Size, Quantity> = Map() }
+
+fn Totals.add(edit self, declaration: Declaration) {
+  for split in declaration.lines {
+    for part in split.parts {
+      if part.license is some(license) { @by_license.get_or_insert(license, 0) += part.quantity }
+    }
+  }
+}
+
+fn Totals.on(self, license: Size) -> Quantity { @by_license.get(license) else 0 }
+
+pub fn render(consignments: [Consignment], ledger: Ledger) -> Text {
+  var accepted = Totals {}, unanswered = Totals {}
+  for _, filing in ledger.filings {
+    match filing.answer {
+      some(:accepted) => accepted.add(filing.declaration)
+      some(:queried(_)) | none => unanswered.add(filing.declaration)
+      some(:rejected(_)) => {}
+    }
+  }
+
+  cleared = consignments.count(consignment => ledger.has_cleared(consignment.id))
+  total = consignments.size.with_noun("consignment", "consignments")
+  "Cleared {cleared.with_commas()} of {total} on {ledger.today}.\n"
+    + cleared_table(consignments, ledger)
+    + held_table(consignments, ledger, unanswered)
+    + balance_table(ledger, accepted, unanswered)
+}
+
+// A table with no rows is left out.
+fn section(header: [Text], take rows: List<List<Text>>, alignments: [Align]) -> Text {
+  if rows.is_empty() { return "" }
+  rows.insert(0, header)
+  "\n" + unicode.format_table(rows, alignments)
+}
+
+fn cleared_table(consignments: [Consignment], ledger: Ledger) -> Text {
+  var rows = List<List<Text>>()
+  for consignment in consignments {
+    filing = ledger.filings.get(consignment.id) else continue
+    if filing.answer is not some(:accepted) { continue }
+    for at, split in filing.declaration.lines {
+      for part in split.parts {
+        license = if part.license is some(used) { ledger.licenses[used].id } else { "-" }
+        rows.push([
+          consignment.id,
+          "{at + 1}",
+          split.line.product,
+          split.line.origin,
+          "{part.quantity}",
+          "{part.value}",
+          license,
+        ])
+      }
+    }
+  }
+
+  header: List<Text> = ["Cleared", "Line", "Product", "Origin", "Quantity", "Value", "License"]
+  section(header, rows, [:left, :right, :left, :left, :right, :right])
+}
+
+fn held_table(consignments: [Consignment], ledger: Ledger, unanswered: Totals) -> Text {
+  var rows = List<List<Text>>()
+  for consignment in consignments {
+    if ledger.filings.get(consignment.id) is some(filing) {
+      if why_not_accepted(filing, ledger.licenses) is some(why) { rows.push([consignment.id, why]) }
+    } else {
+      for why in why_not_filed(consignment, ledger, unanswered) { rows.push([consignment.id, why]) }
+    }
+  }
+
+  section(["Held up", "Reason"], rows, [])
+}
+
+fn why_not_accepted(filing: Filing, licenses: [License]) -> Text? {
+  match filing.answer {
+    some(:accepted) => none
+    some(:rejected(note)) => with_note("rejected", note)
+    some(:queried(note)) => with_note("queried", note) + holdings(filing.declaration, licenses)
+    none => "no answer from customs" + holdings(filing.declaration, licenses)
+  }
+}
+
+fn with_note(answer: Str, note: Str) -> Text {
+  if note.is_empty() { answer } else { "{answer} ({note})" }
+}
+
+fn holdings(declaration: Declaration, licenses: [License]) -> Text {
+  var held = Totals {}
+  held.add(declaration)
+  amounts = held.by_license.map((license, quantity) => "{quantity} of {licenses[license].id}")
+  if amounts.is_empty() { "" } else { "; holds {amounts.join(", ")}" }
+}
+
+// Goes by the final balances, since those may differ from the ones at the consignment's last try.
+fn why_not_filed(consignment: Consignment, ledger: Ledger, unanswered: Totals) -> List<Text> {
+  plan = ledger.plan(consignment)
+  if plan.is_complete() { return ["the run ended before it was filed"] }
+
+  var reasons = List<Text>()
+  for at, share in plan.shares {
+    if share.missing == 0 { continue }
+    line = consignment.lines[at]
+    reason = if share.draws.is_empty() {
+      why_unlicensed(line, ledger.licenses)
+    } else {
+      why_short(share, ledger.licenses, unanswered)
+    }
+
+    reasons.push("line {at + 1}, {line.quantity} of {line.product} from {line.origin}: {reason}")
+  }
+
+  reasons
+}
+
+fn why_unlicensed(line: Line, licenses: [License]) -> Text {
+  expired = licenses.filter_map(license => {
+    if license.covers(line) { some((license.expires, license.id)) } else { none }
+  })
+
+  (expires, id) = expired.max() else return "no license covers it"
+  "{id} expired on {expires}"
+}
+
+fn why_short(share: Share, licenses: [License], unanswered: Totals) -> Text {
+  names = share.draws.map(draw => licenses[draw.license].id).join(", ")
+  var held: i128 = 0
+  for draw in share.draws { held += unanswered.on(draw.license) }
+
+  shortfall = "{share.missing} short on {names}"
+  if held == 0 { shortfall } else { "{shortfall}; unanswered filings hold {held}" }
+}
+
+fn balance_table(ledger: Ledger, accepted: Totals, unanswered: Totals) -> Text {
+  var rows = List<List<Text>>()
+  for at, license in ledger.licenses {
+    mark = if license.has_expired(ledger.today) { " (expired)" } else { "" }
+    rows.push([
+      license.id,
+      "{license.quantity}",
+      "{accepted.on(at)}",
+      "{unanswered.on(at)}",
+      "{ledger.free[at]}",
+      "{license.expires}{mark}",
+    ])
+  }
+
+  header: List<Text> = ["License", "Quantity", "Accepted", "Unanswered", "Remaining", "Expires"]
+  section(header, rows, [:left, :right, :right, :right, :right])
+}
