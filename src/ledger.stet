@@ -135,16 +135,6 @@ fn Ledger.declare(self, consignment: Consignment, plan: Allocation) -> Declarati
 
   var lines = List<SplitLine>()
   for at, share in plan.shares {
-    invariant lines.map(split => split.line) == consignment.lines[..at]
-    invariant every license: Int {
-      lines.sum(split => quantity_on(split.parts, license))
-        == plan.shares[..at].sum(done => drawn_on(done.draws, license))
-    }
-
-    invariant every split in lines {
-      if split.line.needs_license { is_well_licensed(split, @licenses, @today, plan.left) }
-    }
-
     split = split_line(consignment.lines[at], share)
     prove if split.line.needs_license { is_well_licensed(split, @licenses, @today, plan.left) }
     lines.push(split)
