@@ -11,6 +11,12 @@ pub type SplitLine { pub readonly line: Line, pub readonly parts: List<Part> }
   claim @parts.sum(part => part.value.units) == @line.value.units
   // No part is made to balance by a negative value.
   claim every part in @parts { part.value >= 0 }
+  // No value is shifted between licenses: each part is within a cent of its exact share.
+  claim every part in @parts {
+    -@line.quantity
+      < part.value.units * @line.quantity - @line.value.units * part.quantity
+      < @line.quantity
+  }
 
 pub data Declaration { consignment: Text, lines: List<SplitLine> }
 
@@ -36,13 +42,6 @@ pub fn SplitLine.over(line: Line, draws: [Draw]) -> SplitLine {
 
   claim every part in result.parts {
     any draw in draws { part.license == draw.license and draw.quantity > 0 }
-  }
-
-  // No value is shifted between licenses: each part is within a cent of its exact share.
-  claim every part in result.parts {
-    -line.quantity
-      < part.value.units * line.quantity - line.value.units * part.quantity
-      < line.quantity
   }
 
   used = draws.filter(draw => draw.quantity > 0)

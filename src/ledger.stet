@@ -173,6 +173,10 @@ pub fn Ledger.reserve(edit self, consignment: Consignment) -> Reservation {
     }
   }
 
+  claim every other: Text {
+    other == consignment.id or @filings.get(other) == (old @filings).get(other)
+  }
+
   plan = @plan(consignment)
   if not plan.is_complete() { return :short(plan) }
 
@@ -187,7 +191,11 @@ pub fn Ledger.record(edit self, consignment: Str, answer: Answer) {
   require @filings.get(consignment) is some(open) and open.answer is none
   claim identical(@licenses, old @licenses) and @today == old @today
   claim @filings.get(consignment) is some(filed) and filed.answer == answer
+  claim @filings.get(consignment)?.declaration == (old @filings).get(consignment)?.declaration
   claim answer is :rejected(_) or @free == old @free
+  claim every other: Text {
+    other == consignment or @filings.get(other) == (old @filings).get(other)
+  }
 
   edit filing = @filings.get(consignment) else panic("only a filing can be answered")
   filing.answer = answer
