@@ -111,3 +111,11 @@ test "a report that can't be written exits with 3" with scenarios {
     expect process.wait_for_exit(1m) == 3
   })
 }
+
+test "the seed decides what customs says, and is 0 by default" with scenarios {
+  with_sample(() => {
+    unseeded = run_command("manifest licenses -j 1")
+    expect run_command("manifest licenses -j 1 --seed 0") == unseeded
+    expect run_command("manifest licenses -j 1 --seed 3").stdout != unseeded.stdout
+  })
+}

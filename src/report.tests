@@ -51,3 +51,11 @@ test "every line that lacks a license is explained" {
 test "an empty ship has just a summary" {
   expect render([], Ledger([], today)) == "Cleared 0 of 0 consignments on 2027-03-01.\n"
 }
+
+test "a queried filing of goods that need no license holds nothing" {
+  consignment = Consignment { id: "A", lines: [Line { ..line_of("TEA", 1), needs_license: false }] }
+  var ledger = Ledger([], today)
+  expect ledger.reserve(consignment) is :made(_)
+  ledger.record("A", :queried(""))
+  expect held_table([consignment], ledger, Totals {}) == "\nHeld up  Reason\nA        queried\n"
+}
