@@ -1,4 +1,5 @@
 // These tests run the real main on a simulated machine, where the date is 2027-03-01.
+import unix { SignalKind }
 import server/scenarios { CommandResult, run_command, start_command, wait, write_file }
 
 const sample_manifest: Str = embed "../sample/manifest.csv"
@@ -77,13 +78,14 @@ test "a rejection that comes too late gives nothing back" with scenarios {
   })
 }
 
-test "Ctrl-C stops the filing, and the report is still printed" with scenarios {
+test "Ctrl-C, SIGTERM or SIGHUP stops the filing, and the report is still printed" with scenarios {
+  (signal, exit_code) = each((SignalKind.int, 130), (SignalKind.term, 143), (SignalKind.hup, 129))
   with_sample(() => {
     write_file("answers", slow_answers)
     process = start_command("manifest licenses --answers answers")
     wait(2s)
-    process.signal(:int)
-    expect process.wait_for_exit(1s) == 130
+    process.signal(signal)
+    expect process.wait_for_exit(1s) == exit_code
     expect process.stdout().contains(unanswered_row)
   })
 }
