@@ -13,8 +13,10 @@
 5. Only a rejection gives a quantity back, and it gives back exactly what the filing drew.
 6. No consignment is filed twice.
 7. Unless the run is cut short, no consignment is left unfiled that the remaining balances could cover.
+8. A run that's stopped by the deadline, Ctrl-C, SIGTERM or SIGHUP still reports all that it filed.
 
 ## Other rules
+- After a signal the program waits until its report has been read, and then ends by that signal. Only a second Ctrl-C ends it sooner, and that loses the report.
 - A consignment is filed whole or not at all, and holds nothing while it waits. A rejected one isn't filed again.
 - Consignments are tried in the manifest's order. One that doesn't fit lets later ones go ahead, and is tried before them again after a rejection. So who gets a scarce license can depend on when answers arrive, unless `--jobs` is 1.
 - A filing whose answer doesn't come in time stays unanswered and isn't sent again, since customs may have accepted it.

@@ -5,6 +5,7 @@ import cli
 import io
 import sockets
 import system
+import tasks
 import time { Date }
 import zone
 import ./cargo { Consignment }
@@ -62,6 +63,16 @@ fn report_error(exit_code: u8, message: Str) -> u8 {
   io.report(exit_code, "clear-ship: {system.unquoted_line(message)}")
 }
 
+// Returns the exit code.
+fn print_report(consignments: [Consignment], ledger: Ledger) -> u8 {
+  io.write_stdout(report.render(consignments, ledger)) catch e {
+    return report_error(report_lost, "the report is incomplete: {e}")
+  }
+
+  is_clear = consignments.all(consignment => ledger.has_cleared(consignment.id))
+  if is_clear { all_cleared } else { some_held_up }
+}
+
 fn main() -> u8 {
   options = cli.read<Options>("clear-ship") catch e { return cli.report(e) }
   setup = Setup.load(options) catch e { return report_error(bad_input, "{e}") }
@@ -71,16 +82,15 @@ fn main() -> u8 {
     deadline: options.deadline else forever,
   }
 
-  // A signal only stops the filing, since the broker still has to learn what was sent.
-  (ledger, received) = sockets.until_signal([:int, :term, :hup], 5s, () => {
-    with Customs = setup.simulator { dispatch.file_all(setup.consignments, setup.ledger, pace) }
+  // A signal only stops the filing, since the broker still has to learn what was sent. So signals
+  // are caught until the report is out, however slowly it's read.
+  (exit_code, received) = sockets.until_signal([:int, :term, :hup], forever, () => {
+    with Customs = setup.simulator {
+      ledger = dispatch.file_all(setup.consignments, setup.ledger, pace)
+      tasks.uncanceled(forever, () => print_report(setup.consignments, ledger))
+    }
   })
 
-  io.write_stdout(report.render(setup.consignments, ledger)) catch e {
-    return report_error(report_lost, "the report is incomplete: {e}")
-  }
-
-  if received is some(signal) { Signals.exit_with_signal(signal) }
-  is_clear = setup.consignments.all(consignment => ledger.has_cleared(consignment.id))
-  if is_clear { all_cleared } else { some_held_up }
+  if exit_code != report_lost and received is some(signal) { Signals.exit_with_signal(signal) }
+  exit_code
 }

@@ -114,6 +114,17 @@ test "a report that can't be written exits with 3" with scenarios {
   })
 }
 
+test "a report that can't be written exits with 3 after a signal too" with scenarios {
+  with_sample(() => {
+    write_file("answers", slow_answers)
+    process = start_command("manifest licenses --answers answers")
+    wait(2s)
+    process.close_output()
+    process.signal(:term)
+    expect process.wait_for_exit(1s) == 3
+  })
+}
+
 test "the seed decides what customs says, and is 0 by default" with scenarios {
   with_sample(() => {
     unseeded = run_command("manifest licenses -j 1")

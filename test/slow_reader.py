@@ -1,0 +1,52 @@
+#!/usr/bin/env python3
+"""Checks that a signal which comes after the last answer doesn't cut the report short."""
+import os
+import signal
+import subprocess
+import time
+
+with open("manifest", "w") as file:
+    print("consignment,product,origin,quantity,value,needs_license", file=file)
+    for number in range(30_000):
+        print(f"C{number},TEA,IN,1,1.00,yes", file=file)
+
+with open("licenses", "w") as file:
+    print("license,products,origins,quantity,expires\nL,TEA,IN,30000,9999-12-31", file=file)
+
+with open("answers", "w") as file:
+    print("consignment,answer,delay_ms,note", file=file)
+
+command = [os.environ["PROGRAM"], *"manifest licenses --answers answers --date 2027-03-01".split()]
+report = subprocess.run(command, stdout=subprocess.PIPE, check=True, timeout=60).stdout
+assert len(report) > 2**20, "the report has to be too long to fit in a pipe"
+
+
+def restore_signals():
+    """A program that's started in the background or by nohup inherits these as ignored."""
+    for number in [signal.SIGINT, signal.SIGHUP]:
+        signal.signal(number, signal.SIG_DFL)
+
+
+def start_reporting():
+    """Returns the program once it has begun its report, of which one byte has been read."""
+    run = subprocess.Popen(command, stdout=subprocess.PIPE, bufsize=0, preexec_fn=restore_signals)
+    assert run.stdout.read(1) == report[:1]
+    return run
+
+
+for stop in [signal.SIGINT, signal.SIGTERM, signal.SIGHUP]:
+    with start_reporting() as run:
+        run.send_signal(stop)
+        rest, _ = run.communicate(timeout=60)
+        assert rest == report[1:], f"{stop.name} left {1 + len(rest)} of {len(report)} bytes"
+        assert run.returncode == -stop, (stop.name, run.returncode)
+
+# If nobody reads the report, pressing Ctrl-C again still ends the program.
+with start_reporting() as run:
+    for _ in range(60):
+        run.send_signal(signal.SIGINT)
+        time.sleep(0.5)
+        if run.poll() is not None:
+            break
+
+    assert run.poll() == -signal.SIGINT, run.poll()
