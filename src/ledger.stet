@@ -98,6 +98,11 @@ spec fn is_well_licensed(
   }
 }
 
+// Says that the line is filed in one part, on no license.
+spec fn is_unlicensed(split: SplitLine) -> Bool {
+  split.parts.size == 1 and split.parts[0].license is none
+}
+
 fn split_line(line: Line, share: Share) -> SplitLine {
   proved require if line.needs_license {
     share.draws.sum(draw => draw.quantity) == line.quantity
@@ -110,7 +115,7 @@ fn split_line(line: Line, share: Share) -> SplitLine {
     quantity_on(result.parts, license) == drawn_on(share.draws, license)
   }
 
-  claim if line.needs_license { comes_from(result, share) }
+  claim if line.needs_license { comes_from(result, share) } else { is_unlicensed(result) }
 
   if line.needs_license { SplitLine.over(line, share.draws) } else { SplitLine.unlicensed(line) }
 }
@@ -132,6 +137,8 @@ fn Ledger.declare(self, consignment: Consignment, plan: Allocation) -> Declarati
   claim every split in result.lines {
     if split.line.needs_license { is_well_licensed(split, @licenses, @today, plan.left) }
   }
+
+  claim every split in result.lines { split.line.needs_license or is_unlicensed(split) }
 
   var lines = List<SplitLine>()
   for at, share in plan.shares {
@@ -164,15 +171,21 @@ pub fn Ledger.reserve(edit self, consignment: Consignment) -> Reservation {
   claim if result is :short(_) { identical(self, old self) }
   claim if result is :made(declaration) { @filings.get(consignment.id) == Filing { declaration } }
   claim if result is :made(declaration) {
-    declaration.lines.map(split => split.line) == consignment.lines
+    declaration.consignment == consignment.id
+      and declaration.lines.map(split => split.line) == consignment.lines
   }
 
   claim if result is :made(declaration) {
     every split in declaration.lines {
-      if split.line.needs_license { is_well_licensed(split, @licenses, @today, @free) }
+      if split.line.needs_license {
+        is_well_licensed(split, @licenses, @today, @free)
+      } else {
+        is_unlicensed(split)
+      }
     }
   }
 
+  claim every at, free in @free { free <= (old @free)[at] }
   claim every other: Text {
     other == consignment.id or @filings.get(other) == (old @filings).get(other)
   }
