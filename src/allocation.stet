@@ -1,4 +1,6 @@
 // Shares out the licenses' free quantities among the lines of one consignment.
+part proofs/allocation
+
 import ./cargo { Quantity }
 
 // A license is named by its position in the list of licenses.
@@ -43,12 +45,39 @@ pub spec fn Allocation.total(self, license: Int) -> Int {
   (@left.get(license) else 0) + @shares.sum(share => drawn_on(share.draws, license))
 }
 
+pub spec fn Allocation.missing(self) -> Int { @shares.sum(share => share.missing) }
+
+// Any way at all to put lines on licenses, whatever those have free. It has each line's draws.
+pub data Placement { lines: List<List<Draw>> }
+
+pub spec fn Placement.drawn_on(self, license: Int) -> Int {
+  @lines.sum(draws => drawn_on(draws, license))
+}
+
+// Says that each request gets all of its quantity, from its own licenses.
+pub spec fn Placement.meets(self, requests: [Request]) -> Bool {
+  @lines.size == requests.size and every at, request in requests {
+    @lines[at].sum(draw => draw.quantity) == request.quantity
+      and every draw in @lines[at] { request.licenses.has(draw.license) }
+  }
+}
+
+// How much it takes beyond what's free, over all the licenses.
+pub spec fn Placement.overdraft(self, free: [Quantity]) -> Int {
+  range_list(0, free.size).sum(license => max(@drawn_on(license) - (free.get(license) else 0), 0))
+}
+
 // Returns a share for each request, with as little missing as is possible. `free` has the quantity
 // that each license can give.
 pub fn allocate(requests: [Request], free: [Quantity]) -> Allocation {
   claim result.left.size == free.size and result.shares.size == requests.size
   claim every at, share in result.shares { share.request == requests[at] }
   claim every license in 0..free.size { result.total(license) == free[license] }
+
+  // There's no better way: any that met the requests would overdraw by all that's missing here.
+  claim every other: Placement {
+    if other.meets(requests) { other.overdraft(free) >= result.missing() }
+  }
 
   var allocation = Allocation { left: free }
   for request in requests { allocation.add(request) }
@@ -108,19 +137,38 @@ data Chain { handovers: List<Handover>, quantity: Quantity }
 
 // Returns a shortest chain.
 fn Allocation.find_chain(self) -> Chain? {
+  claim if result is none { @is_best() }
+
   var queue = Deque<Size>()
   for line, share in @shares {
+    invariant every done in 0..line { @shares[done].missing == 0 or queue.items().has(done) }
+
     if share.missing > 0 { queue.push_back(line) }
   }
 
   var unvisited = @slots_by_license(), reached_by = Map<Size, Handover>()
   while queue.pop_front() is some(line) {
+    invariant @can_find_the_rest(reached_by, unvisited)
+    invariant @has_searched_all_but(queue.items(), reached_by, unvisited)
+
     for at, draw in @shares[line].draws {
+      invariant @can_find_the_rest(reached_by, unvisited)
+      invariant @has_searched_all_but(queue.items() + [line], reached_by, unvisited)
+      invariant every done in @shares[line].draws[..at] { @is_dead_end(done.license, unvisited) }
+
       room = @left[draw.license]
       if room > 0 { return @trace_chain(line, room, reached_by) }
 
       givers = unvisited.swap_remove(draw.license) else continue
-      for giver in givers {
+      spec had_reached = reached_by
+      for count, giver in givers {
+        invariant @has_searched_all_but(queue.items() + [line], reached_by, unvisited)
+        invariant every other in 0..@shares.size {
+          reached_by.has(other) or not had_reached.has(other)
+        }
+
+        invariant every done in givers[..count] { @is_reached(done.line, reached_by) }
+
         if @shares[giver.line].missing > 0 or reached_by.has(giver.line) { continue }
         reached_by[giver.line] = Handover { giver, taker: Slot { line, draw: at } }
         queue.push_back(giver.line)
@@ -128,14 +176,22 @@ fn Allocation.find_chain(self) -> Chain? {
     }
   }
 
+  proof bottleneck_is_best(self, license => @is_dead_end(license, unvisited))
   none
 }
 
 // Lists the draws that have something to hand over.
 fn Allocation.slots_by_license(self) -> Map<Size, List<Slot>> {
+  claim every line, share in @shares { is_listed(line, share.draws, result) }
+
   var slots = Map<Size, List<Slot>>()
   for line, share in @shares {
+    invariant every done in 0..line { is_listed(done, @shares[done].draws, slots) }
+
     for at, draw in share.draws {
+      invariant every done in 0..line { is_listed(done, @shares[done].draws, slots) }
+      invariant is_listed(line, share.draws[..at], slots)
+
       if draw.quantity > 0 {
         slots.get_or_insert(draw.license, []).push(Slot { line, draw: at })
       }
