@@ -1,6 +1,6 @@
 // The licenses' balances, and the filings that draw on them. Nothing else can change a balance.
 import time { Date }
-import ./allocation { Allocation, Request, Share, allocate, drawn_on }
+import ./allocation { Allocation, Placement, Request, Share, allocate, drawn_on }
 import ./cargo { Consignment, License, Line, Quantity }
 import ./customs { Answer }
 import ./declaration { Declaration, SplitLine, quantity_on }
@@ -56,7 +56,7 @@ fn request_for(line: Line, licenses: [License], today: Date) -> Request {
   claim if line.needs_license {
     result.quantity == line.quantity and is_by_expiry(result.licenses, line, licenses, today)
   } else {
-    result.licenses.is_empty()
+    result.quantity == 0 and result.licenses.is_empty()
   }
 
   if not line.needs_license { return Request { quantity: 0, licenses: [] } }
@@ -70,12 +70,66 @@ fn request_for(line: Line, licenses: [License], today: Date) -> Request {
   Request { quantity: line.quantity, licenses: suitable }
 }
 
+// Says that all the goods that need a license, and no others, are on licenses that suit them.
+pub spec fn is_lawful(
+  placement: Placement,
+  lines: [Line],
+  licenses: [License],
+  today: Date,
+) -> Bool {
+  placement.lines.size == lines.size and every at, line in lines {
+    draws = placement.lines[at]
+    draws.sum(draw => draw.quantity) == (if line.needs_license { line.quantity } else { 0 })
+      and every draw in draws {
+        line.needs_license
+          and draw.license < licenses.size
+          and licenses[draw.license].suits(line, today)
+      }
+  }
+}
+
+pub spec fn fits_in(placement: Placement, free: [Quantity]) -> Bool {
+  every at, quantity in free { placement.drawn_on(at) <= quantity }
+}
+
+// Says that there's some way to file the consignment out of what's free, however it's found.
+pub spec fn Ledger.can_cover(self, consignment: Consignment) -> Bool {
+  any placement: Placement {
+    is_lawful(placement, consignment.lines, @licenses, @today) and fits_in(placement, @free)
+  }
+}
+
+// Says that every way to file the consignment would take at least this much more than is free.
+pub spec fn Ledger.must_overdraw(self, consignment: Consignment, quantity: Int) -> Bool {
+  every placement: Placement {
+    if is_lawful(placement, consignment.lines, @licenses, @today) {
+      placement.overdraft(@free) >= quantity
+    }
+  }
+}
+
 // Works out what each line would get if the consignment were filed now.
 pub fn Ledger.plan(self, consignment: Consignment) -> Allocation {
   claim @is_plan_for(consignment, result) and result.left.size == @free.size
   claim every at, free in @free { result.total(at) == free }
+  claim result.is_complete() == @can_cover(consignment)
+  claim @must_overdraw(consignment, result.missing())
 
-  allocate(consignment.lines.map(line => request_for(line, @licenses, @today)), @free)
+  requests = consignment.lines.map(line => request_for(line, @licenses, @today))
+  plan = allocate(requests, @free)
+  prove every other: Placement {
+    if is_lawful(other, consignment.lines, @licenses, @today) { other.meets(requests) }
+  }
+
+  prove every other: Placement {
+    if fits_in(other, @free) { other.overdraft(@free) == 0 }
+  }
+
+  prove plan.is_complete() == (plan.missing() == 0)
+  spec ours = Placement { lines: plan.shares.map(share => share.draws) }
+  prove fits_in(ours, @free)
+  prove if plan.is_complete() { is_lawful(ours, consignment.lines, @licenses, @today) }
+  plan
 }
 
 // Says that each part is on a license that suits the line, and that no suitable license which
@@ -156,7 +210,7 @@ spec fn Ledger.is_plan_for(self, consignment: Consignment, plan: Allocation) -> 
     if line.needs_license {
       request.quantity == line.quantity and is_by_expiry(request.licenses, line, @licenses, @today)
     } else {
-      request.licenses.is_empty()
+      request.quantity == 0 and request.licenses.is_empty()
     }
   }
 }
@@ -168,6 +222,7 @@ pub type Reservation = made(Declaration) | short(Allocation)
 pub fn Ledger.reserve(edit self, consignment: Consignment) -> Reservation {
   require not @filings.has(consignment.id)
   claim identical(@licenses, old @licenses) and @today == old @today
+  claim (result is :made(_)) == (old self).can_cover(consignment)
   claim if result is :short(_) { identical(self, old self) }
   claim if result is :made(declaration) { @filings.get(consignment.id) == Filing { declaration } }
   claim if result is :made(declaration) {
