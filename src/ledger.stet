@@ -204,7 +204,7 @@ fn Ledger.declare(self, consignment: Consignment, plan: Allocation) -> Declarati
   Declaration { consignment: consignment.id, lines }
 }
 
-spec fn Ledger.is_plan_for(self, consignment: Consignment, plan: Allocation) -> Bool {
+pub spec fn Ledger.is_plan_for(self, consignment: Consignment, plan: Allocation) -> Bool {
   plan.shares.size == consignment.lines.size and every at, line in consignment.lines {
     request = plan.shares[at].request
     if line.needs_license {
@@ -224,6 +224,10 @@ pub fn Ledger.reserve(edit self, consignment: Consignment) -> Reservation {
   claim identical(@licenses, old @licenses) and @today == old @today
   claim (result is :made(_)) == (old self).can_cover(consignment)
   claim if result is :short(_) { identical(self, old self) }
+  claim if result is :short(plan) {
+    @is_plan_for(consignment, plan) and @must_overdraw(consignment, plan.missing())
+  }
+
   claim if result is :made(declaration) { @filings.get(consignment.id) == Filing { declaration } }
   claim if result is :made(declaration) {
     declaration.consignment == consignment.id
