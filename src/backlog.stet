@@ -184,6 +184,11 @@ fn Entry.reserve(edit self, edit ledger: Ledger) -> Declaration? {
 pub fn Backlog.settle(edit self, consignment: Str, answer: Answer?) {
   claim answer is some(:rejected(_)) or @ledger.free == old @ledger.free
   claim @manifest() == (old self).manifest()
+  claim if answer is none {
+    identical(@ledger, old @ledger)
+  } else {
+    @ledger.filings.get(consignment) is some(filing) and filing.answer == answer
+  }
 
   @in_flight -= 1
   given = answer else return

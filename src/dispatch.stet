@@ -27,6 +27,24 @@ pub fn file_all(consignments: [Consignment], take ledger: Ledger, pace: Pace) ->
 // A clerk looks for more work after each answer. If it finds some, or finds that the work is over,
 // it wakes one idle clerk to look too. So a rejection wakes only as many as it has work for.
 fn clerk(idle: tasks.Notify, timeout: Duration) {
+  // It only sends what has just been entered in the ledger, and sends that once.
+  claim before Customs.file(sent) {
+    last Desk.next returned some(:send(reserved))
+      and sent == reserved
+      and Customs.file.calls.size
+        < Desk.next.calls.count(call => call.result is some(some(:send(_))))
+  }
+
+  // The ledger is told just what customs said, and about the filing that it was said of.
+  claim before Desk.settle(consignment, answer) {
+    last Customs.file(sent) returned reply
+      and consignment == sent.consignment
+      and if reply is :answered(given) { answer == given } else { answer is none }
+  }
+
+  // No answer is dropped, even if the run is cut short.
+  claim if succeeds { Desk.settle.calls.size == Customs.file.calls.size }
+
   while tasks.yield_now() and idle.wait_for_item(() => Desk.next()) is :ok(step) {
     idle.wake_one()
     :send(declaration) = step else return

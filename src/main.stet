@@ -16,6 +16,9 @@ import ./ledger { Ledger }
 import ./report
 import ./simulator { Simulator }
 
+// Nothing reaches customs except through a clerk, whose claims tie each filing to the ledger.
+claim never uses Customs.file except [dispatch.clerk]
+
 const all_cleared: u8 = 0
 const some_held_up: u8 = 1
 const bad_input: u8 = 2
