@@ -1,6 +1,7 @@
 import sim
 import ./cargo { License, PositiveQuantity }
-import ./samples { cheese_consignments, license_for, line_of, today }
+import ./drawn { HalfSeconds, Ship, SmallJobs, Verdict }
+import ./samples { cheese_consignments, license_for, today }
 
 // Customs, which keeps its own books and checks each declaration against them as it arrives.
 type Auditor {
@@ -27,9 +28,6 @@ fn Auditor.receive(edit self, declaration: Declaration) {
 }
 
 fn Auditor.answer(edit self, consignment: Str, answer: Answer) { @answered[consignment] = answer }
-
-type Seconds = Int where 0 <= it <= 4
-data Verdict { answer: Answer = :accepted, seconds: Seconds = 1 }
 
 // Has a verdict for each consignment, in order from C0.
 type Officer { verdicts: List<Verdict> }
@@ -89,47 +87,96 @@ test "nothing is reserved or sent after the deadline" {
   expect Audit.books().received.size == 2 and took == 1500ms
 }
 
-// With few products and small quantities, consignments often compete for a license.
-type Product = cheese | butter
-type Few = Int where 1 <= it <= 9
-type DaysLeft = Int where -1 <= it <= 2
-type SmallLines = List<(Product, Few)> where 1 <= it.size <= 3
-data SmallConsignment { lines: SmallLines, verdict: Verdict }
-data SmallLicense { products: [Product; 2], quantity: Few, days_left: DaysLeft }
+// A signal reaches `file_all` as a cancel.
+type Ending = runs_out | deadline(HalfSeconds) | cancel(HalfSeconds)
 
-test "whatever is lost, late or reordered, the ledger agrees with customs" (
-  cargo: [SmallConsignment; 5],
-  permits: [SmallLicense; 3],
-) {
-  consignments = List.filled_by(cargo.size, at => Consignment {
-    id: "C{at}",
-    lines: cargo[at].lines.map(((product, quantity)) => line_of(product.name, quantity)),
-  })
+fn Ending.limit(self) -> Duration {
+  match self {
+    :runs_out => forever
+    :deadline(halves) | :cancel(halves) => 500ms * halves
+  }
+}
 
-  licenses = permits.map(permit => {
-    license_for(
-      "L",
-      permit.products.map(product => "{product.name}"),
-      permit.quantity * 2,
-      permit.days_left,
+// Returns the ledger, and how long the run took.
+fn run_ship(ship: Ship, jobs: SmallJobs, ending: Ending) -> (Ledger, Duration) {
+  start = Clock.monotonic()
+  pace = Pace {
+    ..brisk,
+    jobs,
+    deadline: if ending is :deadline(_) { ending.limit() } else { forever },
+  }
+
+  with Customs = Officer { verdicts: ship.cargo.map(small => small.verdict) } {
+    ledger = tasks.cancel_when(
+      () => file_all(ship.consignments(), Ledger(ship.licenses(), today), pace),
+      () => {
+        _ = tasks.sleep(if ending is :cancel(_) { ending.limit() } else { forever })
+      },
     )
-  })
+    (ledger, Clock.monotonic() - start)
+  }
+}
 
-  with Audit = Auditor { licenses } {
-    with Customs = Officer { verdicts: cargo.map(small => small.verdict) } {
-      ledger = simulate(() => file_all(consignments, Ledger(licenses, today), brisk))
-      books = Audit.books()
-      for declaration in books.received {
-        expect ledger.filings.get(declaration.consignment)?.declaration == declaration
-      }
-
-      for consignment in consignments {
-        if ledger.filings.get(consignment.id) is some(filing) {
-          expect filing.answer is none or filing.answer == books.answered.get(consignment.id)
-        } else {
-          expect not ledger.plan(consignment).is_complete()
-        }
+// Checks the ledger against the ship, and returns what its filings leave of each license.
+fn check_filings(ship: Ship, ledger: Ledger) -> List<Int> {
+  var remaining = ship.permits.map(permit => Int(permit.quantity))
+  for at, consignment in ship.consignments() {
+    filing = ledger.filings.get(consignment.id) else continue
+    expect filing.declaration.lines.map(split => split.line) == consignment.lines
+    for number, line in ship.cargo[at].lines {
+      for part in filing.declaration.lines[number].parts {
+        expect (part.license is not none) == line.needs_license()
+        license = part.license else continue
+        expect ship.permits[license].suits(line)
+        if filing.answer is not some(:rejected(_)) { remaining[license] -= part.quantity }
       }
     }
+  }
+
+  expect ledger.free.map(free => Int(free)) == remaining
+  remaining
+}
+
+fn check_run(ship: Ship, ledger: Ledger, was_cut_short: Bool) {
+  books = Audit.books()
+  for declaration in books.received {
+    expect ledger.filings.get(declaration.consignment)?.declaration == declaration
+  }
+
+  remaining = check_filings(ship, ledger)
+  for at, small in ship.cargo {
+    if ledger.filings.get("C{at}") is some(filing) {
+      expect filing.answer is none or filing.answer == books.answered.get("C{at}")
+    } else {
+      expect was_cut_short or not ship.can_cover(small.lines, remaining)
+    }
+  }
+}
+
+test "whatever is lost, late or reordered, the ledger agrees with customs" (
+  ship: Ship,
+  jobs: SmallJobs,
+  ending: Ending,
+) {
+  with Audit = Auditor { licenses: ship.licenses() } {
+    (ledger, took) = simulate(() => run_ship(ship, jobs, ending))
+    check_run(ship, ledger, was_cut_short: took >= ending.limit())
+  }
+}
+
+test "with no faults, a run ends on time, and the ledger has just what customs does" (
+  ship: Ship,
+  jobs: SmallJobs,
+  ending: Ending,
+) {
+  sim.set_max_delay(0ms)
+  with Audit = Auditor { licenses: ship.licenses() } {
+    (ledger, took) = simulate(only: [], () => run_ship(ship, jobs, ending))
+    check_run(ship, ledger, was_cut_short: took >= ending.limit())
+    expect took <= ending.limit()
+
+    books = Audit.books()
+    expect ledger.filings.size == books.received.size
+    for id, filing in ledger.filings { expect filing.answer == books.answered.get(id) }
   }
 }
