@@ -1,6 +1,9 @@
 // These tests run the real main on a simulated machine, where the date is 2027-03-01.
+import sim
 import unix { SignalKind }
 import server/scenarios { CommandResult, run_command, start_command, wait, write_file }
+import ./audit { Circumstances, check_report }
+import ./drawn { HalfSeconds, Ship, SmallJobs }
 
 const sample_manifest: Str = embed "../sample/manifest.csv"
 const sample_licenses: Str = embed "../sample/licenses.csv"
@@ -130,5 +133,71 @@ test "the seed decides what customs says, and is 0 by default" with scenarios {
     unseeded = run_command("manifest licenses -j 1")
     expect run_command("manifest licenses -j 1 --seed 0") == unseeded
     expect run_command("manifest licenses -j 1 --seed 3").stdout != unseeded.stdout
+  })
+}
+
+fn write_ship(ship: Ship) {
+  var manifest = "{sample_manifest.lines()[0]}\n", answers = "{sample_answers.lines()[0]}\n"
+  for at, consignment in ship.consignments() {
+    for line in consignment.lines {
+      needs = if line.needs_license { "yes" } else { "no" }
+      manifest.add("C{at},{line.product},{line.origin},{line.quantity},{line.value},{needs}\n")
+    }
+
+    verdict = ship.cargo[at].verdict
+    answer = match verdict.answer {
+      :accepted => "accept"
+      :queried(_) => "query"
+      :rejected(_) => "reject"
+    }
+
+    answers.add("C{at},{answer},{verdict.seconds * 1000},a note\n")
+  }
+
+  var licenses = "{sample_licenses.lines()[0]}\n"
+  for license in ship.licenses() {
+    codes = "{license.products.keys().join(";")},{license.origins.keys().join(";")}"
+    licenses.add("{license.id},{codes},{license.quantity},{license.expires}\n")
+  }
+
+  write_file("manifest", manifest)
+  write_file("licenses", licenses)
+  write_file("answers", answers)
+}
+
+type Stop = none_comes | deadline | int | term | hup
+
+test "every figure in a drawn ship's report is right, however the run ends" (
+  ship: Ship,
+  jobs: SmallJobs,
+  stop: Stop,
+  halves: HalfSeconds,
+) with scenarios {
+  sim.set_max_delay(0ms)
+  scenarios.run(main, autostart: false, () => {
+    write_ship(ship)
+    limit = if stop is :none_comes { 1h } else { max(500ms * halves, 1ms) }
+    deadline = if stop is :deadline { "--deadline {limit.ms()}ms" } else { "" }
+    signal: SignalKind? = match stop {
+      :none_comes | :deadline => none
+      :int => :int
+      :term => :term
+      :hup => :hup
+    }
+
+    start = Clock.monotonic()
+    process =
+      start_command("manifest licenses --answers answers -j {jobs} --timeout 3500ms {deadline}")
+    var signal_code: Int? = none
+    if process.wait_for_exit(limit) is none and signal is some(kind) {
+      process.signal(kind)
+      signal_code = kind.exit_code()
+    }
+
+    exit_code = process.wait_for_exit(100ms)
+    was_cut_short = Clock.monotonic() - start >= limit
+    cleared = check_report(ship, process.stdout(), Circumstances { timeout: 3500ms, was_cut_short })
+    expect exit_code == (signal_code else if cleared == ship.cargo.size { 0 } else { 1 })
+    expect process.stderr() == ""
   })
 }
