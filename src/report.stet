@@ -9,6 +9,10 @@ import ./ledger { Filing, Ledger }
 type Totals { by_license: Map<Size, Quantity> = Map() }
 
 fn Totals.add(edit self, declaration: Declaration) {
+  claim every license: Size {
+    @on(license) == (old self).on(license) + declaration.drawn_on(license)
+  }
+
   for split in declaration.lines {
     for part in split.parts {
       if part.license is some(license) { @by_license.get_or_insert(license, 0) += part.quantity }
@@ -18,7 +22,29 @@ fn Totals.add(edit self, declaration: Declaration) {
 
 fn Totals.on(self, license: Size) -> Quantity { @by_license.get(license) else 0 }
 
-pub fn render(consignments: [Consignment], ledger: Ledger) -> Text {
+// Returns what the accepted filings have of each license, and what the unanswered ones have.
+fn add_up(ledger: Ledger) -> (Totals, Totals) {
+  claim every license: Size {
+    result.0.on(license) == ledger.filings.values().sum(filing => {
+      if filing.answer is some(:accepted) { filing.declaration.drawn_on(license) } else { 0 }
+    })
+  }
+
+  claim every license: Size {
+    result.1.on(license) == ledger.filings.values().sum(filing => {
+      if filing.answer is none | some(:queried(_)) {
+        filing.declaration.drawn_on(license)
+      } else {
+        0
+      }
+    })
+  }
+
+  // With what remains, they account for the whole license.
+  claim every at, license in ledger.licenses {
+    result.0.on(at) + result.1.on(at) + ledger.free[at] == license.quantity
+  }
+
   var accepted = Totals {}, unanswered = Totals {}
   for _, filing in ledger.filings {
     match filing.answer {
@@ -28,6 +54,11 @@ pub fn render(consignments: [Consignment], ledger: Ledger) -> Text {
     }
   }
 
+  (accepted, unanswered)
+}
+
+pub fn render(consignments: [Consignment], ledger: Ledger) -> Text {
+  (accepted, unanswered) = add_up(ledger)
   cleared = consignments.count(consignment => ledger.has_cleared(consignment.id))
   total = consignments.size.with_noun("consignment", "consignments")
   "Cleared {cleared.with_commas()} of {total} on {ledger.today}.\n"
