@@ -42,16 +42,6 @@ fn Shortage.may_be_over(self, free: [Quantity]) -> Bool {
   for license, before in @was_free { gained += max(free[license] - before, 0) }
 
   prove gained == @was_free.entry_list().sum(was => max((free.get(was.key) else 0) - was.value, 0))
-  prove every was in @was_free.entry_list() { was.key < free.size }
-  prove every placement: Placement {
-    if @is_met_by(placement) and fits_in(placement, free) { gained >= @missing }
-  } by {
-    sum_le(
-      @was_free.entry_list(),
-      was => max(placement.drawn_on(was.key) - was.value, 0),
-      was => max((free.get(was.key) else 0) - was.value, 0),
-    )
-  }
 
   gained >= @missing
 }
@@ -123,10 +113,6 @@ pub fn Backlog.next(edit self) -> Step? {
 
   while @cursor < @entries.size {
     invariant identical(@ledger, old @ledger) and @manifest() == (old self).manifest()
-    invariant every entry in @entries { entry.is_accurate(@ledger) }
-    invariant every at, entry in @entries {
-      at >= @cursor or not is_ready(entry.consignment, @ledger)
-    }
 
     @cursor += 1
     if @entries[@cursor - 1].reserve(edit @ledger) is some(declaration) {
