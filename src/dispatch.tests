@@ -1,6 +1,6 @@
 import sim
 import ./cargo { License, PositiveQuantity }
-import ./drawn { HalfSeconds, Ship, SmallJobs, Verdict }
+import ./drawn { DrawnShip, HalfSeconds, Ship, SmallJobs, Verdict }
 import ./samples { cheese_consignments, license_for, today }
 
 // Customs, which keeps its own books and checks each declaration against them as it arrives.
@@ -154,10 +154,11 @@ fn check_run(ship: Ship, ledger: Ledger, was_cut_short: Bool) {
 }
 
 test "whatever is lost, late or reordered, the ledger agrees with customs" (
-  ship: Ship,
+  draw: DrawnShip,
   jobs: SmallJobs,
   ending: Ending,
 ) {
+  ship = draw.ship()
   with Audit = Auditor { licenses: ship.licenses() } {
     (ledger, took) = simulate(() => run_ship(ship, jobs, ending))
     check_run(ship, ledger, was_cut_short: took >= ending.limit())
@@ -165,10 +166,11 @@ test "whatever is lost, late or reordered, the ledger agrees with customs" (
 }
 
 test "with no faults, a run ends on time, and the ledger has just what customs does" (
-  ship: Ship,
+  draw: DrawnShip,
   jobs: SmallJobs,
   ending: Ending,
 ) {
+  ship = draw.ship()
   sim.set_max_delay(0ms)
   with Audit = Auditor { licenses: ship.licenses() } {
     (ledger, took) = simulate(only: [], () => run_ship(ship, jobs, ending))

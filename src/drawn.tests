@@ -1,5 +1,7 @@
 // Small ships for tests to draw, and a slow model of what their licenses can cover. The model
 // goes by the spec alone, and has to share no code with the program.
+import arrays
+import random { Rng }
 import ./cargo { Consignment, License, Line, Money }
 import ./customs { Answer }
 import ./samples { license_for }
@@ -50,6 +52,46 @@ pub data SmallConsignment { lines: SmallLines, verdict: Verdict }
 
 // Its consignments are named C0, C1 and so on, and its licenses L0, L1 and so on.
 pub data Ship { cargo: [SmallConsignment; 5], permits: [SmallLicense; 4] }
+
+// Generated values lean toward short lists and small numbers, so few of their long consignments
+// are ever filed. A ship from a seed is spread evenly, and is mostly busier.
+pub type DrawnShip = generated(Ship) | seeded(Int)
+
+pub fn DrawnShip.ship(self) -> Ship {
+  match self {
+    :generated(ship) => ship
+    :seeded(seed) => {
+      var rng = random.new(seed)
+      cargo = arrays.map([0; 5], _ => any_consignment(edit rng))
+      Ship { cargo, permits: arrays.map([0; 4], _ => any_license(edit rng)) }
+    }
+  }
+}
+
+fn any_consignment(edit rng: Rng) -> SmallConsignment {
+  lines = List.filled_by(1 + rng.below(3), _ => SmallLine {
+    product: Product.all[rng.below(2)],
+    origin: Origin.all[rng.below(2)],
+    quantity: 1 + rng.below(9),
+    cents: rng.below(1000),
+    die: 1 + rng.below(9),
+  })
+
+  answers = [Answer.accepted, :queried(""), :rejected("")]
+  SmallConsignment {
+    lines,
+    verdict: Verdict { answer: answers[rng.below(3)], seconds: rng.below(5) },
+  }
+}
+
+fn any_license(edit rng: Rng) -> SmallLicense {
+  SmallLicense {
+    products: [Product.all[rng.below(2)], Product.all[rng.below(2)]],
+    origins: [Origin.all[rng.below(2)], Origin.all[rng.below(2)]],
+    quantity: rng.below(19),
+    days_left: rng.below(4) - 1,
+  }
+}
 
 // From one at a time to more than there are consignments.
 pub type SmallJobs = Int where 1 <= it <= 6

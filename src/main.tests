@@ -3,7 +3,7 @@ import sim
 import unix { SignalKind }
 import server/scenarios { CommandResult, run_command, start_command, wait, write_file }
 import ./audit { Circumstances, check_report }
-import ./drawn { HalfSeconds, Ship, SmallJobs }
+import ./drawn { DrawnShip, HalfSeconds, Ship, SmallJobs }
 
 const sample_manifest: Str = embed "../sample/manifest.csv"
 const sample_licenses: Str = embed "../sample/licenses.csv"
@@ -168,11 +168,12 @@ fn write_ship(ship: Ship) {
 type Stop = none_comes | deadline | int | term | hup
 
 test "every figure in a drawn ship's report is right, however the run ends" (
-  ship: Ship,
+  draw: DrawnShip,
   jobs: SmallJobs,
   stop: Stop,
   halves: HalfSeconds,
 ) with scenarios {
+  ship = draw.ship()
   sim.set_max_delay(0ms)
   scenarios.run(main, autostart: false, () => {
     write_ship(ship)
