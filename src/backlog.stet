@@ -67,6 +67,16 @@ pub spec fn is_ready(consignment: Consignment, ledger: Ledger) -> Bool {
   not ledger.filings.has(consignment.id) and ledger.can_cover(consignment)
 }
 
+// Says that nothing was given back, and that the licenses and the earlier filings are as they were.
+spec fn only_gained_filings(before: Ledger, after: Ledger) -> Bool {
+  identical(after.licenses, before.licenses)
+    and after.today == before.today
+    and (every at, free in after.free { free <= before.free[at] })
+    and every id: Text {
+      if before.filings.has(id) { after.filings.get(id) == before.filings.get(id) }
+    }
+}
+
 pub type Backlog {
   pub readonly ledger: Ledger,
   entries: List<Entry>,
@@ -95,7 +105,7 @@ pub type Step = send(Declaration) | stop
 // Reserves the next filing, which the caller has to send and then `settle`. Returns none if there's
 // nothing to send now, but an answer that's still awaited could change that.
 pub fn Backlog.next(edit self) -> Step? {
-  claim @manifest() == (old self).manifest()
+  claim @manifest() == (old self).manifest() and only_gained_filings(old @ledger, @ledger)
 
   // It never waits or stops while there's a consignment that could be filed.
   claim if result is not some(:send(_)) {
@@ -174,6 +184,11 @@ pub fn Backlog.settle(edit self, consignment: Str, answer: Answer?) {
     identical(@ledger, old @ledger)
   } else {
     @ledger.filings.get(consignment) is some(filing) and filing.answer == answer
+  }
+
+  claim identical(@ledger.licenses, old @ledger.licenses) and @ledger.today == old @ledger.today
+  claim every other: Text {
+    other == consignment or @ledger.filings.get(other) == (old @ledger).filings.get(other)
   }
 
   @in_flight -= 1

@@ -1,15 +1,6 @@
 // Why the backlog can pass over consignments without planning them again.
 part of backlog
 
-spec fn only_gained_filings(before: Ledger, after: Ledger) -> Bool {
-  identical(after.licenses, before.licenses)
-    and after.today == before.today
-    and (every at, free in after.free { free <= before.free[at] })
-    and every id: Text {
-      if before.filings.has(id) { after.filings.has(id) }
-    }
-}
-
 proof fn filing_readies_nothing(before: Ledger, after: Ledger) {
   require only_gained_filings(before, after)
   claim every consignment: Consignment {
