@@ -1,6 +1,5 @@
 // Small ships for tests to draw, and a slow model of what their licenses can cover. The model
 // goes by the spec alone, and has to share no code with the program.
-import arrays
 import random { Rng }
 import ./cargo { Consignment, License, Line, Money }
 import ./customs { Answer }
@@ -62,8 +61,10 @@ pub fn DrawnShip.ship(self) -> Ship {
     :generated(ship) => ship
     :seeded(seed) => {
       var rng = random.new(seed)
-      cargo = arrays.map([0; 5], _ => any_consignment(edit rng))
-      Ship { cargo, permits: arrays.map([0; 4], _ => any_license(edit rng)) }
+      var ship = Ship { cargo: [any_consignment(edit rng); 5], permits: [any_license(edit rng); 4] }
+      for edit small in ship.cargo[1..] { small = any_consignment(edit rng) }
+      for edit permit in ship.permits[1..] { permit = any_license(edit rng) }
+      ship
     }
   }
 }
