@@ -182,3 +182,17 @@ test "with no faults, a run ends on time, and the ledger has just what customs d
     for id, filing in ledger.filings { expect filing.answer == books.answered.get(id) }
   }
 }
+
+// A filing that never left would be reported as waiting for an answer, and nobody would file it.
+test "however tasks are delayed and the run ends, customs gets every filing in the ledger" (
+  draw: DrawnShip,
+  jobs: SmallJobs,
+  ending: Ending,
+) {
+  ship = draw.ship()
+  with Audit = Auditor { licenses: ship.licenses() } {
+    (ledger, _) = simulate(only: [], () => run_ship(ship, jobs, ending))
+    received = Audit.books().received.map(declaration => declaration.consignment)
+    expect received.sorted() == ledger.filings.keys().sorted()
+  }
+}
