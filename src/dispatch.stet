@@ -2,7 +2,7 @@
 import tasks
 import ./backlog { Backlog }
 import ./cargo { Consignment }
-import ./customs { Answer, Customs }
+import ./customs { Answer, Customs, Envelope }
 import ./declaration { Declaration }
 import ./ledger { Ledger }
 
@@ -30,7 +30,7 @@ fn clerk(idle: tasks.Notify, timeout: Duration) {
   // It only sends what has just been entered in the ledger, and sends that once.
   claim before Customs.file(sent) {
     last Desk.next returned some(:send(reserved))
-      and sent == reserved
+      and sent.declaration == reserved
       and Customs.file.calls.size
         < Desk.next.calls.count(call => call.result is some(some(:send(_))))
   }
@@ -38,7 +38,7 @@ fn clerk(idle: tasks.Notify, timeout: Duration) {
   // The ledger is told just what customs said, and about the filing that it was said of.
   claim before Desk.settle(consignment, answer) {
     last Customs.file(sent) returned reply
-      and consignment == sent.consignment
+      and consignment == sent.declaration.consignment
       and if reply is :answered(given) { answer == given } else { answer is none }
   }
 
@@ -54,7 +54,7 @@ fn clerk(idle: tasks.Notify, timeout: Duration) {
 }
 
 fn send(declaration: Declaration, timeout: Duration) -> Answer? {
-  match tasks.limit_waits(timeout, () => Customs.file(declaration)) {
+  match tasks.limit_waits(timeout, () => Customs.file(Envelope(declaration))) {
     :answered(answer) => answer
     :timed_out | :canceled | :malformed => none
   }

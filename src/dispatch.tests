@@ -9,9 +9,10 @@ type Auditor {
   received: List<Declaration> = [],
   answered: Map<Text, Answer> = Map(),
   most_at_once: Int = 0,
+  is_down: Bool = false,
 }
 
-shared port Audit = Auditor { receive, answer, books }
+shared port Audit = Auditor { receive, answer, books, set_down }
 
 fn Auditor.books(self) -> Auditor { self }
 
@@ -29,11 +30,27 @@ fn Auditor.receive(edit self, declaration: Declaration) {
 
 fn Auditor.answer(edit self, consignment: Str, answer: Answer) { @answered[consignment] = answer }
 
+fn Auditor.set_down(edit self, is_down: Bool) { @is_down = is_down }
+
+// A simulation never loses or holds up a call that has an Envelope, so this offers those faults.
+// Returns whether the declaration arrives, which may be after its sender has stopped waiting.
+fn travel() -> Bool {
+  fault = sim.offer("travel", [:lost_request, :late_request, :slow, :outage])
+  if fault is some(:outage) { Audit.set_down(true) }
+  is_lost = fault is some(:lost_request) or Audit.books().is_down
+  if is_lost or fault is some(:late_request) { _ = tasks.sleep(forever) }
+  if fault is some(:slow) { _ = tasks.sleep(500ms * (1 + Sim.below(8))) }
+  if fault is some(:outage) { Audit.set_down(false) }
+  not is_lost
+}
+
 // Has a verdict for each consignment, in order from C0.
 type Officer { verdicts: List<Verdict> }
 
 Officer is Customs {
-  fn file(self, declaration: Declaration) -> Customs.file {
+  fn file(self, take envelope: Envelope) -> Customs.file {
+    declaration = envelope.open()
+    if not travel() { return :canceled }
     Audit.receive(declaration)
     number =
       declaration.consignment.trim_prefix("C").to_int() else panic("ids are C0, C1 and so on")

@@ -2,8 +2,7 @@
 import random
 import tasks
 import ./cargo { Consignment }
-import ./customs { Answer, Customs }
-import ./declaration { Declaration }
+import ./customs { Answer, Customs, Envelope }
 
 pub data Reply { answer: Answer, delay: Duration }
 
@@ -11,7 +10,8 @@ pub data Reply { answer: Answer, delay: Duration }
 pub data Simulator { replies: Map<Text, Reply> }
 
 pub Simulator is Customs {
-  fn file(self, declaration: Declaration) -> Customs.file {
+  fn file(self, take envelope: Envelope) -> Customs.file {
+    declaration = envelope.open()
     reply = @replies.get(declaration.consignment) else return :answered(:accepted)
     match tasks.sleep(reply.delay) {
       :woke => :answered(reply.answer)

@@ -1,7 +1,8 @@
+import ./declaration { Declaration }
 import ./samples { cheese_consignments }
 
 fn ask(consignment: Str, timeout: Duration) -> Customs.file {
-  tasks.limit_waits(timeout, () => Customs.file(Declaration { consignment, lines: [] }))
+  tasks.limit_waits(timeout, () => Customs.file(Envelope(Declaration { consignment, lines: [] })))
 }
 
 test "a reply comes after its delay, and a consignment without one is accepted" {
