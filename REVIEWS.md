@@ -8,8 +8,8 @@
 - 4,000 random ships, with up to 12 lines in a consignment and 16 licenses, against a new model. It checked who is filed, the order of licenses, the odd cents and the shortfalls, and found no difference. Nor did `stet test --thorough --for 4m` find anything.
 - Ships of 25,000 consignments with 1 to 1,000 licenses for each product, and one consignment of 40,000 lines.
 
-### The bug
-**A run that's cut short can report consignments as filed though customs never got them.** Take 25,000 consignments, enough licenses, an answers file with no rows, so that customs accepts everything at once, and `--deadline 100ms`. Each consignment has to be either cleared or "the run ended before it was filed", since customs keeps nobody waiting. In 8 runs of 9, one was reported as "no answer from customs; holds 42 of L188, …", and the balances counted that as unanswered. SIGTERM did the same to as many as five consignments in one run. A broker would wait for that answer and not file it, while storage charges run.
+### The bug, now fixed
+**A run that's cut short could report consignments as filed though customs never got them.** Take 25,000 consignments, enough licenses, an answers file with no rows, so that customs accepts everything at once, and `--deadline 100ms`. Each consignment has to be either cleared or "the run ended before it was filed", since customs keeps nobody waiting. In 8 runs of 9, one was reported as "no answer from customs; holds 42 of L188, …", and the balances counted that as unanswered. SIGTERM did the same to as many as five consignments in one run. A broker would wait for that answer and not file it, while storage charges run.
 
 ### For the owner to decide
 These were all seen, and the spec doesn't settle them. The first three are open questions in NOTES.md.
