@@ -1,26 +1,27 @@
 # Notes
 
 ## Open questions
-- Should balances carry over from one run to the next? The spec doesn't ask for it, and the simulated customs ends with the run, so nothing is saved. Each run starts from the quantities in the license file.
-- Should a consignment wait for an earlier license that an unanswered filing might give back? It doesn't: if a later license can cover it, it's filed at once, since storage charges are coming. So a rejection can leave an early license unused.
-- Who answers a query? A person has to, so a queried filing stays unanswered for the rest of the run, keeps its quantities, and is reported as held up.
-- REVIEWS.md has more for the owner to decide, such as whether to save the report, and whether to plan the whole ship at once.
+- May a later ship use an id again? The ticket says that an id means the same consignment in every manifest. So one that's used again with the very same lines is reported as it was filed the first time, and isn't filed.
+- How is an interrupted filing closed if customs never got it? The ticket only has `accept` and `reject`, so reject it with `--decisions`, and then `--refile` it.
 
 ## Rules that must always hold
-1. Accepted and unanswered filings together never exceed a license's quantity.
+1. Accepted and open filings together never exceed a license's quantity, over all runs on one record. An open filing is one that's queried or has no answer.
 2. The parts of a split line add up exactly to its original quantity and value.
 3. Among suitable licenses, the one that expires first is used first.
 4. Goods that need a license are never filed without one that covers their product and origin and hasn't expired.
 5. Only a rejection gives a quantity back, and it gives back exactly what the filing drew.
-6. No consignment is filed twice.
-7. Unless the run is cut short, no consignment is left unfiled that the remaining balances could cover.
+6. No consignment is filed twice in a run. With a record, none is filed again unless its last filing was rejected.
+7. Unless the run is cut short, no consignment that's due to be filed is left unfiled if the remaining balances could cover it.
 8. A run that's stopped by the deadline, Ctrl-C, SIGTERM or SIGHUP still reports all that it filed.
-9. Whatever is reported as filed was sent to customs, however the run ends.
+9. Whatever is reported as filed was sent to customs, however the run ends. A filing that's reported as interrupted may not have been.
+10. With a record, nothing reaches customs before it's safe in the record, and the record opens however a run ends.
+11. A run that's refused files nothing, and leaves the record as it was.
 
 ## Other rules
 - After a signal the program waits until its report has been read, and then ends by that signal. Only a second Ctrl-C ends it sooner, and that loses the report.
 - At the deadline or a signal, a filing whose quantities are already drawn is still sent, but its answer isn't waited for.
-- A consignment is filed whole or not at all, and holds nothing while it waits. A rejected one isn't filed again.
+- A consignment is filed whole or not at all, and holds nothing while it waits.
+- A consignment doesn't wait for an earlier license that an open filing might give back, if a later license can cover it now.
 - Consignments are tried in the manifest's order. One that doesn't fit lets later ones go ahead, and is tried before them again after a rejection. So who gets a scarce license can depend on when answers arrive, unless `--jobs` is 1.
 - A filing whose answer doesn't come in time stays unanswered and isn't sent again, since customs may have accepted it.
 - A license is good on its expiry date. The date of filing is fixed when the run starts.
@@ -31,3 +32,10 @@
 - Ids, product codes and origins match whole, ignoring ASCII case and surrounding spaces, and are printed in capitals. So 0406 doesn't cover 0406.90.
 - Manifest rows with the same id are one consignment, wherever they stand. The report numbers lines within their consignment.
 - A license or an answer that's listed twice is refused, as is an answer for a consignment that isn't in the manifest.
+- A rejected consignment that's due to be filed again, but is short, is reported with its shortfall and no filing number. `--refile` isn't remembered for the next run.
+- A filing that the timeout, the deadline or a caught signal left unanswered stays "no answer from customs" in later runs. It's only "interrupted" if the end of its wait never reached the record.
+- An amended license keeps its recorded filings, even if it no longer covers their goods. A license that only rejected filings used may be dropped.
+- A decision that repeats a rejection keeps the first note.
+- A seed gives a consignment the same answer in every run on the same manifest, even if it's filed again.
+- An empty file isn't a record, and one that has been cut short is damaged. A run that's refused doesn't create a missing record.
+- If the record can't be written during a run, the answers to filings that were already sent are still waited for and reported. The next run shows those filings as interrupted.
