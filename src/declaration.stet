@@ -32,6 +32,30 @@ pub fn SplitLine.unlicensed(line: Line) -> SplitLine {
   SplitLine { line, parts: [Part { license: none, quantity: line.quantity, value: line.value }] }
 }
 
+// For parts that were worked out earlier. Returns none unless they're a fair split of the line.
+pub fn SplitLine.checked(line: Line, take parts: List<Part>) -> SplitLine? {
+  claim if result is some(split) { split.line == line and split.parts == old parts }
+
+  var quantity: i128 = 0, cents: i128 = 0
+  for part in parts {
+    if not is_fair_share(part, line) { return none }
+    quantity += part.quantity
+    cents += part.value.units
+  }
+
+  if quantity == line.quantity and cents == line.value.units {
+    SplitLine { line, parts }
+  } else {
+    none
+  }
+}
+
+fn is_fair_share(part: Part, line: Line) -> Bool {
+  if part.value < 0 { return false }
+  excess = i128(part.value.units) * line.quantity - i128(line.value.units) * part.quantity
+  -line.quantity < excess < line.quantity
+}
+
 // Makes a part of each draw that isn't 0, and shares the line's value among them by quantity.
 pub fn SplitLine.over(line: Line, draws: [Draw]) -> SplitLine {
   proved require draws.sum(draw => draw.quantity) == line.quantity

@@ -9,7 +9,7 @@ pub data Filing { declaration: Declaration, answer: Answer? = none }
 
 // What accepted and unanswered filings have of a license. A query decides nothing, so a queried
 // filing counts as unanswered.
-spec fn committed(filings: Map<Text, Filing>, license: Int) -> Int {
+pub spec fn committed(filings: Map<Text, Filing>, license: Int) -> Int {
   filings.values().sum(filing => {
     if filing.answer is some(:rejected(_)) { 0 } else { filing.declaration.drawn_on(license) }
   })
@@ -33,6 +33,51 @@ pub fn Ledger.new(licenses: [License], today: Date) -> Ledger {
   claim identical(result.licenses, licenses) and result.today == today
 
   Ledger { today, licenses, free: licenses.map(license => license.quantity) }
+}
+
+pub data TooSmall { license: Text, quantity: Quantity, committed: i128 }
+
+pub TooSmall is Shown {
+  fn text(self) -> Text {
+    "license {@license} is for {@quantity}, but accepted and open filings have {@committed} of it"
+  }
+}
+
+// Returns a ledger that starts with these filings, whether or not their licenses still suit them.
+pub fn Ledger.resume(licenses: [License], today: Date, take filings: Map<Text, Filing>) -> Ledger {
+  claim succeeds == every at, license in licenses { committed(old filings, at) <= license.quantity }
+  claim if succeeds {
+    identical(result.licenses, licenses)
+      and result.today == today
+      and identical(result.filings, old filings)
+  }
+
+  var totals = List.filled(licenses.size, i128(0))
+  for _, filing in filings {
+    if filing.answer is not some(:rejected(_)) { add_draws(filing.declaration, edit totals) }
+  }
+
+  var free = List<Quantity>()
+  for at, license in licenses {
+    if totals[at] > license.quantity {
+      fail TooSmall { license: license.id, quantity: license.quantity, committed: totals[at] }
+    }
+
+    free.push(Int(license.quantity - totals[at]))
+  }
+
+  Ledger { today, licenses, free, filings }
+}
+
+fn add_draws(declaration: Declaration, edit totals: List<i128>) {
+  claim totals.size == old totals.size
+  claim every at in 0..totals.size { totals[at] == (old totals)[at] + declaration.drawn_on(at) }
+
+  for split in declaration.lines {
+    for part in split.parts {
+      if part.license is some(license) { totals[license] += part.quantity }
+    }
+  }
 }
 
 pub fn Ledger.has_cleared(self, consignment: Str) -> Bool {

@@ -53,3 +53,20 @@ test "an acceptance or a query gives nothing back" {
   ledger.record("A", each(Answer.accepted, :queried("")))
   expect ledger.file("B", [line_of("CHEESE", 1)]) is none
 }
+
+test "a resumed ledger counts accepted and open filings, even on a license that has expired" {
+  var earlier = Ledger([license_for("L", ["CHEESE"], 100)], today)
+  for id in ["ACCEPTED", "QUERIED", "REJECTED", "UNANSWERED"] {
+    expect earlier.file(id, [line_of("CHEESE", 10)]) == "10 on L"
+  }
+
+  earlier.record("ACCEPTED", :accepted)
+  earlier.record("QUERIED", :queried(""))
+  earlier.record("REJECTED", :rejected(""))
+  expect Ledger.resume([license_for("L", ["BEEF"], 30, -1)], today, earlier.filings).free == [0]
+  expect Ledger.resume([license_for("L", ["CHEESE"], 29)], today, earlier.filings) fails TooSmall {
+    license: "L",
+    quantity: 29,
+    committed: 30,
+  }
+}
