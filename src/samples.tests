@@ -1,6 +1,8 @@
-// Short ways for tests to build cargo and licenses.
+// Short ways for tests to build cargo, licenses and a record's entries.
 import time { Date }
 import ./cargo { Consignment, License, Line, PositiveQuantity, Quantity, Value }
+import ./customs { Answer }
+import ./history { Entry, Filed, History, SavedLine, SavedPart, Settled }
 
 pub const today = Date { year: 2027, month: 3, day: 1 }
 
@@ -19,4 +21,21 @@ pub fn cheese_consignments(quantities: [PositiveQuantity]) -> List<Consignment> 
     id: "C{at}",
     lines: [line_of("CHEESE", quantities[at])],
   })
+}
+
+// One line of cheese, which is all on one license.
+pub fn filed_entry(id: Str, quantity: PositiveQuantity, license: Str = "L") -> Entry {
+  line = line_of("CHEESE", quantity)
+  parts: List<SavedPart> = [SavedPart { license, quantity, value: line.value }]
+  :filed(Filed { consignment: id, lines: [SavedLine { line, parts }] })
+}
+
+pub fn settled_entry(id: Str, answer: Answer?) -> Entry {
+  :settled(Settled { consignment: id, answer })
+}
+
+pub fn history_of(entries: [Entry]) -> History {
+  var history = History()
+  for entry in entries { expect history.add(entry) }
+  history
 }
