@@ -1,0 +1,133 @@
+// The file that keeps filings between runs. After a header, it has a line of JSON for each entry.
+//
+// The header gives the size and the checksum of the entries, and only counts new ones once they're
+// on the disk. So whatever lies beyond that size is a write that never finished and was never acted
+// on, while anything that's wrong or missing within it is damage. This relies on the disk to write
+// its first 512 bytes whole or not at all.
+import crc
+import io
+import json
+import ./history { Entry, History }
+
+const signature = "clear-ship record 1 "
+const size_digits = 19
+const checksum_digits = 10
+const header_size = signature.size + size_digits + 1 + checksum_digits + 1
+
+data Header { size: Size = 0, checksum: u32 = 0 }
+
+fn Header.text(self) -> Text {
+  "{signature}{@size.zero_pad(size_digits)} {Int(@checksum).zero_pad(checksum_digits)}\n"
+}
+
+fn Header.after(self, added: [u8]) -> Header {
+  Header { size: @size + added.size, checksum: crc.crc32c(@checksum, added) }
+}
+
+fn Header.end(self) -> Size { header_size + @size }
+
+pub table Problem | message: Str {
+  not_a_record    | "it isn't a record of filings"
+  damaged         | "the record is damaged"
+  in_use          | "another run is using the record"
+}
+
+pub data Unusable { path: Text, problem: Problem }
+
+pub Unusable is Shown {
+  fn text(self) -> Text { "\"{@path}\": {@problem.message}" }
+}
+
+// Returns none if the contents are damaged.
+fn parse(contents: [u8]) -> (Header, History)? {
+  digits = try contents.slice(signature.size, signature.size + size_digits)
+  size = try Size.of(try digits.parse_digits(10))
+  body = try contents.slice(header_size, header_size + size)
+  header = Header {}.after(body)
+  if not contents.starts_with(header.text()) { return none }
+
+  var history = History()
+  for line in body.split('\n') {
+    if line.is_empty() { continue }
+    entry = json.decode_saved<Entry>(line) catch _ { return none }
+    if not history.add(entry) { return none }
+  }
+
+  (header, history)
+}
+
+// The record appears whole or not at all. If another run has just made one, that stays.
+pub fn create(path: Path) {
+  io.save_new(path, Header {}.text()) catch io.Error { reason: :exists, .. } {}
+}
+
+// No other run can open the record until this is dropped.
+pub type Record { path: Path, file: io.File, header: Header }
+
+// Reads the record, and doesn't change it.
+pub fn open(path: Path) -> (Record, History) {
+  file = io.open_to_write(path, create: false)
+  file.lock(0s) catch io.Error { reason: :busy, .. } {
+    fail Unusable { path: file.name, problem: :in_use }
+  }
+
+  if file.read_exact(0, signature.size) != signature.bytes {
+    fail Unusable { path: file.name, problem: :not_a_record }
+  }
+
+  (header, history) = parse(file.read_all())
+    else fail Unusable { path: file.name, problem: :damaged }
+  (Record { path, file, header }, history)
+}
+
+// Shows that the record can be written, and clears up after a run that was killed or that failed.
+// This has to come before `add`.
+pub fn Record.begin(self) {
+  io.sync_parent(@path)
+  reset(@file, @header)
+  @file.write_at(@header.end(), "\n")
+  @file.resize(@header.end())
+}
+
+// The header goes first, since the one on the disk may still count what's about to be cut off.
+fn reset(file: io.File, header: Header) {
+  file.write_at(0, header.text())
+  file.sync()
+  file.resize(header.end())
+}
+
+// If this succeeds, the entries will survive a power cut.
+pub fn Record.add(edit self, entries: [Entry]) {
+  var lines = ""
+  for entry in entries {
+    json.encode_to(entry, edit lines)
+    lines.push('\n')
+  }
+
+  @check_unchanged()
+  header = @header.after(lines)
+  {
+    @file.write_at(@header.end(), lines)
+    @file.sync()
+    @file.write_at(0, header.text())
+    @file.sync()
+  } catch e {
+    @undo() catch _ {}  // The record opens all the same, but it may have these entries.
+    fail e
+  }
+
+  @header = header
+}
+
+// Entries wouldn't be safe in a file that has been removed, replaced or written over.
+fn Record.check_unchanged(self) {
+  ours = @file.stat()
+  is_named = io.stat(@path) is some(named) and named.is_same_file(ours)
+  if not is_named or ours.size != @header.end() { fail @file.error(:changed) }
+}
+
+// A handle whose sync has failed can't write any more, so this takes a new one.
+fn Record.undo(self) {
+  file = io.open_to_write(@path, create: false)
+  if file.stat().is_same_file(@file.stat()) { reset(file, @header) }
+}
