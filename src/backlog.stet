@@ -197,4 +197,8 @@ pub fn Backlog.settle(edit self, consignment: Str, answer: Answer?) {
   if given is :rejected(_) { @cursor = 0 }
 }
 
+// Ends the wait for a filing that won't be sent. It stays in the ledger, to be withdrawn at the
+// end.
+pub fn Backlog.abandon(edit self) { @in_flight -= 1 }
+
 pub fn Backlog.current_ledger(self) -> Ledger { @ledger }

@@ -1,6 +1,9 @@
 import sim
+import system { FakeDisk }
 import ./cargo { License, PositiveQuantity }
 import ./drawn { DrawnShip, HalfSeconds, Ship, SmallJobs, Verdict }
+import ./history { Filed, History }
+import ./record
 import ./samples { cheese_consignments, license_for, today }
 
 // Customs, which keeps its own books and checks each declaration against them as it arrives.
@@ -212,4 +215,106 @@ test "however tasks are delayed and the run ends, customs gets every filing in t
     received = Audit.books().received.map(declaration => declaration.consignment)
     expect received.sorted() == ledger.filings.keys().sorted()
   }
+}
+
+// ## With a record
+
+with Fs, Disk, FileInfo, FileControl = FakeDisk.new()
+
+fn new_record() -> Record {
+  record.create("book")
+  (book, _) = record.open("book")
+  book.begin()
+  book
+}
+
+// Returns the ledger, and whether the record could be written to the end.
+fn run_on_record(ship: Ship, pace: Pace, edit book: Record) -> (Ledger, Bool) {
+  with Customs = Officer { verdicts: ship.cargo.map(small => small.verdict) } {
+    (ledger, failure) =
+      file_on_record(ship.consignments(), Ledger(ship.licenses(), today), pace, edit book)
+    (ledger, failure is none)
+  }
+}
+
+// Returns what the record has after a power cut, which has to include all that customs received.
+fn check_record_survives(ship: Ship, seed: Int) -> History {
+  Disk.restart(seed)
+  (_, history) = record.open("book")
+  for declaration in Audit.books().received {
+    expect history.latest.get(declaration.consignment)?.lines
+      == Filed.of(declaration, ship.licenses()).lines
+  }
+
+  live = history.latest.values().filter(filing => not filing.is_rejected())
+  parts = live.flat_map(filing => filing.lines).flat_map(saved => saved.parts)
+  for license in ship.licenses() {
+    expect parts.filter(part => part.license == license.id).sum(part => part.quantity)
+      <= license.quantity
+  }
+
+  for id, filing in history.latest {
+    expect filing.answer is none or filing.answer == Audit.books().answered.get(id)
+  }
+
+  history
+}
+
+test "however the disk fails and the run ends, the ledger and the record have what customs got" (
+  draw: DrawnShip,
+  jobs: SmallJobs,
+  deadline: HalfSeconds?,
+) {
+  ship = draw.ship()
+  pace = Pace { ..brisk, jobs, deadline: deadline.map(halves => 500ms * halves) else forever }
+  with Audit = Auditor { licenses: ship.licenses() } {
+    var book = new_record()
+    (ledger, is_whole) = simulate(only: [:error], () => run_on_record(ship, pace, edit book))
+    check_run(ship, ledger, was_cut_short: deadline is not none or not is_whole)
+    received = Audit.books().received.map(declaration => declaration.consignment)
+    expect received.sorted() == ledger.filings.keys().sorted()
+
+    history = check_record_survives(ship, 0)
+    if not is_whole { return }
+    expect history.latest.size == ledger.filings.size
+    for id, filing in history.latest {
+      expect not filing.is_interrupted and filing.answer == ledger.filings[id].answer
+    }
+  }
+}
+
+type DiskChanges = Int where 0 <= it <= 40
+type Seed = Int where 0 <= it <= 1000
+
+test "whenever the power is cut, the record has all that customs received" (
+  draw: DrawnShip,
+  jobs: SmallJobs,
+  changes: DiskChanges,
+  seed: Seed,
+) {
+  ship = draw.ship()
+  with Audit = Auditor { licenses: ship.licenses() } {
+    var book = new_record()
+    Disk.power_loss_after = changes
+    _ = run_on_record(ship, Pace { ..brisk, jobs }, edit book)
+    _ = check_record_survives(ship, seed)
+  }
+}
+
+test "filings that are ready together share one write"
+    with Audit = Auditor { licenses: [cheese_license] } {
+  var book = new_record()
+  before = Disk.changes_tried
+  with Customs = Officer { verdicts: List.filled(50, Verdict {}) } {
+    sim.set_max_delay(0ms)
+    pace = Pace { ..brisk, jobs: 50 }
+    _ = file_on_record(
+      cheese_consignments([1; 50]),
+      Ledger([cheese_license], today),
+      pace,
+      edit book,
+    )
+  }
+
+  expect Disk.changes_tried - before <= 16
 }

@@ -319,6 +319,19 @@ pub fn Ledger.record(edit self, consignment: Str, answer: Answer) {
   if answer is :rejected(_) { give_back(filing.declaration, edit @free) }
 }
 
+// Takes out an entry that was never sent to customs, and so is no filing.
+pub fn Ledger.withdraw(edit self, consignment: Str) {
+  require @filings.get(consignment) is some(open) and open.answer is none
+  claim identical(@licenses, old @licenses) and @today == old @today
+  claim not @filings.has(consignment)
+  claim every other: Text {
+    other == consignment or @filings.get(other) == (old @filings).get(other)
+  }
+
+  filing = @filings.swap_remove(consignment) else panic("only an entry can be withdrawn")
+  give_back(filing.declaration, edit @free)
+}
+
 fn give_back(declaration: Declaration, edit free: List<Quantity>) {
   claim free.size == old free.size
   claim every at in 0..free.size { free[at] == (old free)[at] + declaration.drawn_on(at) }
