@@ -16,6 +16,8 @@ pub data Line {
   needs_license: Bool,
 }
 
+pub Line is Ordered
+
 // A consignment is filed whole, as one declaration, or not at all.
 pub data Consignment { id: Text, lines: List<Line> }
 

@@ -1,0 +1,71 @@
+// What earlier runs mean for this one: what's left of the licenses, and what's still to be filed.
+import time { Date }
+import ./cargo { Consignment, License, Line }
+import ./declaration { Declaration, Part, SplitLine }
+import ./history { History, PastFiling, SavedLine }
+import ./input { Invalid }
+import ./ledger { Filing, Ledger }
+
+// `due` has the ids of the manifest's consignments that this run is to file.
+pub data Carryover { history: History = History(), due: Set<Text> = Set() }
+
+pub fn Carryover.new(take history: History, manifest: [Consignment]) -> Carryover {
+  var due = Set<Text>()
+  for consignment in manifest {
+    if is_due(consignment, history) { due.add(consignment.id) }
+  }
+
+  Carryover { history, due }
+}
+
+// Fails if a consignment that customs may have accepted has changed since.
+fn is_due(consignment: Consignment, history: History) -> Bool {
+  last = history.latest.get(consignment.id) else return true
+  has_changed = not are_same_lines(consignment.lines, last.lines.map(saved => saved.line))
+  if has_changed and not last.is_rejected() {
+    status = if last.is_open() { "is still open" } else { "was accepted" }
+    fail Invalid { message: "the lines of {consignment.id} have changed, but its filing {status}" }
+  }
+
+  has_changed
+}
+
+fn are_same_lines(first: [Line], second: [Line]) -> Bool { first.sorted() == second.sorted() }
+
+// Returns a ledger with the accepted and open filings of every ship. Rejected ones are left out,
+// since their licenses needn't be listed any more.
+pub fn opening_ledger(history: History, licenses: [License], today: Date) -> Ledger {
+  var positions = Map<Text, Size>()
+  for at, license in licenses { positions[license.id] = at }
+
+  var filings = Map<Text, Filing>()
+  for id, past in history.latest {
+    if not past.is_rejected() { filings[id] = restore_filing(id, past, positions) }
+  }
+
+  Ledger.resume(licenses, today, filings)
+}
+
+fn restore_filing(id: Str, past: PastFiling, positions: Map<Text, Size>) -> Filing {
+  var lines = List<SplitLine>()
+  for saved in past.lines { lines.push(restore_line(id, saved, positions)) }
+
+  Filing { declaration: Declaration { consignment: id, lines }, answer: past.answer }
+}
+
+fn restore_line(id: Str, saved: SavedLine, positions: Map<Text, Size>) -> SplitLine {
+  var parts = List<Part>()
+  for part in saved.parts {
+    license: Size? = if part.license is some(name) {
+      positions.get(name)
+        else fail Invalid { message: "license {name} isn't listed, but {id} was filed on it" }
+    } else {
+      none
+    }
+
+    parts.push(Part { license, quantity: part.quantity, value: part.value })
+  }
+
+  SplitLine.checked(saved.line, parts)
+    else fail Invalid { message: "the record is damaged: the parts of {id} don't add up" }
+}

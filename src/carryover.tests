@@ -1,0 +1,75 @@
+import ./cargo { Quantity }
+import ./customs { Answer }
+import ./history { Entry, Filed }
+import ./ledger { TooSmall }
+import ./samples {
+  cheese_consignments, filed_entry, history_of, license_for, line_of, settled_entry, today,
+}
+
+fn cheese_license(id: Str, quantity: Quantity) -> License { license_for(id, ["CHEESE"], quantity) }
+
+fn ledger_after(entries: [Entry], licenses: [License]) -> Ledger {
+  opening_ledger(history_of(entries), licenses, today)
+}
+
+fn due_ids(entries: [Entry], manifest: [Consignment]) -> List<Text> {
+  Carryover(history_of(entries), manifest).due.keys()
+}
+
+fn any_but_a_rejection() -> Answer? { each(some(Answer.accepted), some(:queried("")), none) }
+
+test "accepted and open filings count against their licenses, wherever those are listed" {
+  entries = [
+    filed_entry("A", 5, "K"),
+    settled_entry("A", any_but_a_rejection()),
+    filed_entry("B", 7),
+  ]
+  licenses = [cheese_license("NEW", 9), cheese_license("L", 9), cheese_license("K", 5)]
+  expect ledger_after(entries, licenses).free == [9, 2, 0]
+}
+
+test "a license that's missing or too small for them is refused" {
+  entries = [filed_entry("A", 5), settled_entry("A", any_but_a_rejection()), filed_entry("B", 7)]
+  expect ledger_after(entries, [cheese_license("L", 11)]) fails TooSmall { license: "L", .. }
+  expect ledger_after(entries, [cheese_license("K", 99)]) fails Invalid {
+    message: "license L isn't listed, but A was filed on it",
+  }
+}
+
+test "a license that only a rejected filing used may be dropped" {
+  expect ledger_after([filed_entry("A", 5), settled_entry("A", :rejected(""))], []).filings
+    .is_empty()
+}
+
+test "a consignment that's accepted or open isn't due, and is refused if it has changed" {
+  entries = [filed_entry("C0", 5), settled_entry("C0", any_but_a_rejection())]
+  expect due_ids(entries, cheese_consignments([5, 5])) == ["C1"]
+  expect due_ids(entries, cheese_consignments([6, 5])) fails Invalid { .. }
+}
+
+test "a rejected consignment is due if it has changed since its last filing" {
+  rejected = settled_entry("C0", :rejected(""))
+  entries = [filed_entry("C0", 5), rejected, filed_entry("C0", 6), rejected]
+  expect due_ids(entries, cheese_consignments([6])).is_empty()
+  expect due_ids(entries, cheese_consignments([5])) == ["C0"]
+}
+
+test "the order of rows is no change, but any field is, and so is a row that's repeated" {
+  (tea, rice) = (line_of("TEA", 1), line_of("RICE", 1))
+  expect are_same_lines([tea, rice, tea], [rice, tea, tea])
+  expect not are_same_lines([tea, rice, tea], [rice, tea, rice])
+  expect not are_same_lines([tea], [tea, tea])
+  for changed in [
+    Line { ..tea, origin: "IN" },
+    Line { ..tea, quantity: 2 },
+    Line { ..tea, value: 100.01 },
+    Line { ..tea, needs_license: false },
+  ] {
+    expect not are_same_lines([tea], [changed])
+  }
+}
+
+test "a saved line whose parts don't add up is refused" {
+  lines: List<SavedLine> = [SavedLine { line: line_of("CHEESE", 5), parts: [] }]
+  expect ledger_after([:filed(Filed { consignment: "A", lines })], []) fails Invalid { .. }
+}
