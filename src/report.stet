@@ -2,7 +2,9 @@
 import unicode { Align }
 import ./allocation { Share }
 import ./cargo { Consignment, License, Line, Quantity }
+import ./carryover { Carryover }
 import ./declaration { Declaration }
+import ./history { History }
 import ./ledger { Filing, Ledger }
 
 // A quantity for each license that has any, by its position.
@@ -57,14 +59,27 @@ fn add_up(ledger: Ledger) -> (Totals, Totals) {
   (accepted, unanswered)
 }
 
-pub fn render(consignments: [Consignment], ledger: Ledger) -> Text {
+// `carryover` is none for a run with no record.
+pub fn render(
+  consignments: [Consignment],
+  ledger: Ledger,
+  carryover: read Carryover? = none,
+) -> Text {
+  earlier = carryover else Carryover {}
   (accepted, unanswered) = add_up(ledger)
   cleared = consignments.count(consignment => ledger.has_cleared(consignment.id))
   total = consignments.size.with_noun("consignment", "consignments")
   "Cleared {cleared.with_commas()} of {total} on {ledger.today}.\n"
+    + (if carryover is none { "" } else { filed_line(ledger, earlier) })
     + cleared_table(consignments, ledger)
-    + held_table(consignments, ledger, unanswered)
+    + held_table(consignments, ledger, unanswered, earlier)
+    + still_open_table(consignments, ledger, earlier.history)
     + balance_table(ledger, accepted, unanswered)
+}
+
+fn filed_line(ledger: Ledger, earlier: Carryover) -> Text {
+  filed = earlier.due.count(id => ledger.filings.has(id))
+  "Filed {filed.with_commas()} in this run.\n"
 }
 
 // A table with no rows is left out.
@@ -99,26 +114,77 @@ fn cleared_table(consignments: [Consignment], ledger: Ledger) -> Text {
   section(header, rows, [:left, :right, :left, :left, :right, :right])
 }
 
-fn held_table(consignments: [Consignment], ledger: Ledger, unanswered: Totals) -> Text {
+fn held_table(
+  consignments: [Consignment],
+  ledger: Ledger,
+  unanswered: Totals,
+  earlier: Carryover = Carryover {},
+) -> Text {
   var rows = List<List<Text>>()
   for consignment in consignments {
-    if ledger.filings.get(consignment.id) is some(filing) {
-      if why_not_accepted(filing, ledger.licenses) is some(why) { rows.push([consignment.id, why]) }
+    id = consignment.id
+    if ledger.filings.get(id) is some(filing) {
+      if why_not_accepted(filing, ledger.licenses, earlier.history) is some(why) {
+        rows.push([id, why])
+      }
+    } else if not earlier.due.has(id)
+        and earlier.history.latest.get(id) is some(last)
+        and last.answer is some(:rejected(note)) {
+      rows.push([id, numbered(last.number, with_note("rejected", note))])
     } else {
-      for why in why_not_filed(consignment, ledger, unanswered) { rows.push([consignment.id, why]) }
+      for why in why_not_filed(consignment, ledger, unanswered) { rows.push([id, why]) }
     }
   }
 
   section(["Held up", "Reason"], rows, [])
 }
 
-fn why_not_accepted(filing: Filing, licenses: [License]) -> Text? {
-  match filing.answer {
-    some(:accepted) => none
+fn still_open_table(consignments: [Consignment], ledger: Ledger, history: History) -> Text {
+  var open = Map<Text, Size>()
+  for id, past in history.latest {
+    if past.is_open() { open[id] = past.position }
+  }
+
+  for consignment in consignments { open.swap_remove(consignment.id) }
+
+  var rows = List<List<Text>>()
+  for entry in open.entry_list().sorted_by(entry => entry.value) {
+    why = why_not_accepted(ledger.filings[entry.key], ledger.licenses, history)
+      else panic("an open filing isn't accepted")
+    rows.push([entry.key, why])
+  }
+
+  section(["Still open", "Reason"], rows, [])
+}
+
+fn why_not_accepted(filing: Filing, licenses: [License], history: History) -> Text? {
+  id = filing.declaration.consignment
+
+  // A filing in the ledger is from an earlier run, unless the last one there was rejected.
+  (number, is_interrupted) = if history.latest.get(id) is some(past) and not past.is_rejected() {
+    (past.number, past.is_interrupted)
+  } else {
+    (history.next_number(id), false)
+  }
+
+  silence = if is_interrupted {
+    "interrupted, so ask customs whether it arrived"
+  } else {
+    "no answer from customs"
+  }
+
+  reason = match filing.answer {
+    some(:accepted) => return none
     some(:rejected(note)) => with_note("rejected", note)
     some(:queried(note)) => with_note("queried", note) + holdings(filing.declaration, licenses)
-    none => "no answer from customs" + holdings(filing.declaration, licenses)
+    none => silence + holdings(filing.declaration, licenses)
   }
+
+  numbered(number, reason)
+}
+
+fn numbered(number: Int, reason: Str) -> Text {
+  if number == 1 { reason } else { "filing {number}: {reason}" }
 }
 
 fn with_note(answer: Str, note: Str) -> Text {

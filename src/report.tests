@@ -1,4 +1,7 @@
-import ./samples { cheese_consignments, license_for, line_of, today }
+import ./carryover { opening_ledger }
+import ./samples {
+  cheese_consignments, filed_entry, history_of, license_for, line_of, settled_entry, today,
+}
 
 test "each consignment is shown as cleared or with what holds it up" {
   consignments = cheese_consignments([30, 20, 10, 5, 50, 1])
@@ -58,4 +61,47 @@ test "a queried filing of goods that need no license holds nothing" {
   expect ledger.reserve(consignment) is :made(_)
   ledger.record("A", :queried(""))
   expect held_table([consignment], ledger, Totals {}) == "\nHeld up  Reason\nA        queried\n"
+}
+
+test "with a record, each reason has its filing's number, and other ships' open filings are listed" {
+  history = history_of([
+    filed_entry("X", 1),
+    filed_entry("Y", 2),
+    filed_entry("Z", 3),
+    settled_entry("X", :rejected("")),
+    settled_entry("Y", none),
+    settled_entry("Z", :accepted),
+    filed_entry("X", 4),
+    filed_entry("C0", 5),
+    filed_entry("C1", 6),
+    settled_entry("C1", :rejected("first")),
+    filed_entry("C1", 6),
+    settled_entry("C1", :rejected("second")),
+    filed_entry("C2", 1),
+    settled_entry("C2", :rejected("")),
+    filed_entry("C3", 1),
+    settled_entry("C3", :rejected("")),
+  ])
+  consignments = cheese_consignments([5, 6, 7, 80])
+  var ledger = opening_ledger(history, [license_for("L", ["CHEESE"], 100)], today)
+  expect ledger.reserve(consignments[2]) is :made(_)
+
+  expect render(consignments, ledger, Carryover(history, consignments)) == """
+    Cleared 0 of 4 consignments on 2027-03-01.
+    Filed 1 in this run.
+
+    Held up  Reason
+    C0       interrupted, so ask customs whether it arrived; holds 5 of L
+    C1       filing 2: rejected (second)
+    C2       filing 2: no answer from customs; holds 7 of L
+    C3       line 1, 80 of CHEESE from CH: 1 short on L; unanswered filings hold 18
+
+    Still open  Reason
+    Y           no answer from customs; holds 2 of L
+    X           filing 2: interrupted, so ask customs whether it arrived; holds 4 of L
+
+    License  Quantity  Accepted  Unanswered  Remaining  Expires
+    L             100         3          18         79  2027-03-31
+
+    """
 }
