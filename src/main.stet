@@ -8,11 +8,13 @@ import system
 import tasks
 import time { Date }
 import zone
-import ./cargo { Consignment }
+import ./cargo { Consignment, License }
+import ./carryover { Carryover, opening_ledger }
 import ./customs { Customs }
 import ./dispatch { Jobs, Pace }
 import ./input
 import ./ledger { Ledger }
+import ./record { Record }
 import ./report
 import ./simulator { Simulator }
 
@@ -22,7 +24,7 @@ claim never uses Customs.file except [dispatch.clerk]
 const all_cleared: u8 = 0
 const some_held_up: u8 = 1
 const bad_input: u8 = 2
-const report_lost: u8 = 3
+const write_failed: u8 = 3
 
 type Wait = Duration where it > 0s, "has to be longer than 0s"
 
@@ -36,13 +38,21 @@ data Options {
   deadline: Wait?,      // stop and report after this long
   answers: cli.File?,   // what customs says, as CSV: consignment, answer, delay_ms, note
   seed: Int?,           // without --answers, customs makes them up from this number, or from 0
+  record: cli.File?,    // keep every filing and answer in this file, from one run to the next
 } where answers is none or seed is none, "--answers and --seed can't be used together"
 
 Options is cli.Cli {
   manifest as "MANIFEST", licenses as "LICENSES", jobs as "-j --jobs"
 }
 
-data Setup { consignments: List<Consignment>, ledger: Ledger, simulator: Simulator }
+// `carryover` and `record` are none without --record.
+data Setup {
+  consignments: List<Consignment>,
+  ledger: Ledger,
+  simulator: Simulator,
+  carryover: Carryover? = none,
+  record: Record? = none,
+}
 
 fn Setup.load(options: Options) -> Setup {
   consignments = parse_file(options.manifest, input.read_manifest)
@@ -54,7 +64,30 @@ fn Setup.load(options: Options) -> Setup {
   }
 
   today = options.date else zone.local(system.time_zone()).to_local(Clock.now()).date
-  Setup { consignments, ledger: Ledger(licenses, today), simulator }
+  file = options.record
+    else return Setup { consignments, ledger: Ledger(licenses, today), simulator }
+  path = file.path()
+  if not io.exists(path) { record.create(path) }
+
+  (book, history) = record.open(path)
+  ledger = opening_ledger(history, licenses, today)
+  carryover = Carryover(history, consignments)
+  book.begin()
+  Setup { consignments, ledger, simulator, carryover, record: book }
+}
+
+// Returns the final ledger, and the reason if the record couldn't be written. The record is closed
+// by then, so a report that's read slowly keeps no other run out.
+fn Setup.file(edit self, pace: Pace) -> (Ledger, io.Error?) {
+  with Customs = @simulator {
+    if @record.take() is some(opened) and @carryover is some(carryover) {
+      var book = opened
+      due = @consignments.filter(consignment => carryover.due.has(consignment.id))
+      dispatch.file_on_record(due, @ledger, pace, edit book)
+    } else {
+      (dispatch.file_all(@consignments, @ledger, pace), none)
+    }
+  }
 }
 
 fn parse_file<T: Owned, E: Shown>(file: cli.File, parse: fn(Str) -> T fails E) -> T {
@@ -67,18 +100,18 @@ fn report_error(exit_code: u8, message: Str) -> u8 {
 }
 
 // Returns the exit code.
-fn print_report(consignments: [Consignment], ledger: Ledger) -> u8 {
-  io.write_stdout(report.render(consignments, ledger)) catch e {
-    return report_error(report_lost, "the report is incomplete: {e}")
+fn print_report(setup: Setup, ledger: Ledger) -> u8 {
+  io.write_stdout(report.render(setup.consignments, ledger, setup.carryover)) catch e {
+    return report_error(write_failed, "the report is incomplete: {e}")
   }
 
-  is_clear = consignments.all(consignment => ledger.has_cleared(consignment.id))
+  is_clear = setup.consignments.all(consignment => ledger.has_cleared(consignment.id))
   if is_clear { all_cleared } else { some_held_up }
 }
 
 fn main() -> u8 {
   options = cli.read<Options>("clear-ship") catch e { return cli.report(e) }
-  setup = Setup.load(options) catch e { return report_error(bad_input, "{e}") }
+  var setup = Setup.load(options) catch e { return report_error(bad_input, "{e}") }
   pace = Pace {
     jobs: options.jobs,
     timeout: options.timeout,
@@ -88,12 +121,14 @@ fn main() -> u8 {
   // A signal only stops the filing, since the broker still has to learn what was sent. So signals
   // are caught until the report is out, however slowly it's read.
   (exit_code, received) = sockets.until_signal([:int, :term, :hup], forever, () => {
-    with Customs = setup.simulator {
-      ledger = dispatch.file_all(setup.consignments, setup.ledger, pace)
-      tasks.uncanceled(forever, () => print_report(setup.consignments, ledger))
-    }
+    (ledger, failure) = setup.file(pace)
+    tasks.uncanceled(forever, () => {
+      code = print_report(setup, ledger)
+      e = failure else return code
+      report_error(write_failed, "the record couldn't be written, so no more was filed: {e}")
+    })
   })
 
-  if exit_code != report_lost and received is some(signal) { Signals.exit_with_signal(signal) }
+  if exit_code != write_failed and received is some(signal) { Signals.exit_with_signal(signal) }
   exit_code
 }

@@ -1,7 +1,10 @@
 // These tests run the real main on a simulated machine, where the date is 2027-03-01.
 import sim
 import unix { SignalKind }
-import server/scenarios { CommandResult, run_command, start_command, wait, write_file }
+import server/scenarios {
+  CommandResult, DiskFault, check_concurrent, power_loss, read_file, run_command, set_disk_fault,
+  start_command, wait, write_file,
+}
 import ./audit { Circumstances, check_report }
 import ./drawn { DrawnShip, HalfSeconds, Ship, SmallJobs }
 
@@ -200,5 +203,111 @@ test "every figure in a drawn ship's report is right, however the run ends" (
     cleared = check_report(ship, process.stdout(), Circumstances { timeout: 3500ms, was_cut_short })
     expect exit_code == (signal_code else if cleared == ship.cargo.size { 0 } else { 1 })
     expect process.stderr() == ""
+  })
+}
+
+// ## With a record
+
+const on_record = "manifest licenses --answers answers --record book"
+
+fn with_filed_line(report: Str, filed: Int) -> Text {
+  (first, rest) = report.cut('\n')
+  "{first}\nFiled {filed} in this run.\n{rest else ""}"
+}
+
+test "a second run files nothing again, and reports what the first one did" with scenarios {
+  with_sample(() => {
+    expect run_command(on_record)
+      == CommandResult { exit_code: 1, stdout: with_filed_line(sample_report, 4) }
+    write_file("answers", sample_answers.lines()[0])
+    expect run_command(on_record)
+      == CommandResult { exit_code: 1, stdout: with_filed_line(sample_report, 0) }
+  })
+}
+
+test "a wait that a timeout, the deadline or a signal ended is still just unanswered later"
+    with scenarios {
+  with_sample(() => {
+    write_file("answers", slow_answers)
+    limit = each("--timeout 1s", "--deadline 1s", "")
+    process = start_command("{on_record} {limit}")
+    if process.wait_for_exit(2s) is none { process.signal(:term) }
+    expect process.wait_for_exit(1s) == if limit == "" { 143 } else { 1 }
+    expect run_command(on_record).stdout.contains(unanswered_row)
+  })
+}
+
+test "a wait that a kill or a power cut ended is interrupted, and earlier answers are kept"
+    with scenarios {
+  with_sample(() => {
+    write_file("answers", slow_answers)
+    process = start_command(on_record)
+    wait(2s)
+    if each(true, false) { process.signal(:kill) } else { power_loss() }
+
+    report = run_command(on_record).stdout
+    expect report.starts_with("Cleared 2 of 6 consignments on 2027-03-01.\nFiled 0 in this run.\n")
+    expect report.contains(
+      unanswered_row.replace(
+        "no answer from customs",
+        "interrupted, so ask customs whether it arrived",
+      )
+    )
+  })
+}
+
+test "a record that's in use, damaged or no record at all is refused, and is left alone"
+    with scenarios {
+  with_sample(() => {
+    write_file("answers", slow_answers)
+    first = start_command(on_record)
+    wait(2s)
+    expect run_command(on_record) == refusal(`"book": another run is using the record`)
+    expect first.wait_for_exit(1m) == 1
+
+    damaged = (read_file("book") else "").replace("BL-102", "BL-112")
+    write_file("book", damaged)
+    expect run_command(on_record) == refusal(`"book": the record is damaged`)
+    expect run_command("manifest licenses --record manifest")
+      == refusal(`"manifest": it isn't a record of filings`)
+    expect read_file("book") == damaged and read_file("manifest") == sample_manifest
+  })
+}
+
+test "a record that can't be written at the start is refused" with scenarios {
+  with_sample(() => {
+    if each(true, false) { expect run_command(on_record).exit_code == 1 }
+    before = read_file("book")
+    set_disk_fault(each(DiskFault.full, :error))
+    run = run_command(on_record)
+    expect run.exit_code == 2 and run.stdout == "" and run.stderr.contains("book")
+    expect read_file("book") == before
+  })
+}
+
+test "if the record fails later, no more is filed, and the report is still printed" with scenarios {
+  with_sample(() => {
+    write_file("answers", slow_answers)
+    process = start_command("{on_record} -j 1")
+    wait(2s)
+    set_disk_fault(each(DiskFault.full, :error))
+    expect process.wait_for_exit(1m) == 3
+    expect process.stderr()
+      .starts_with(`clear-ship: the record couldn't be written, so no more was filed: "book"`)
+    report = process.stdout()
+    expect report.starts_with("Cleared 0 of 6 consignments on 2027-03-01.\nFiled 1 in this run.\n")
+    expect report.contains("BL-101   rejected\nBL-102   the run ended before it was filed\n")
+    expect report.contains("DAIRY-MAR       400         0           0        400")
+
+    set_disk_fault(:ok)
+    expect run_command(on_record).stdout.contains("BL-101   interrupted")
+  })
+}
+
+test "two runs that start together on a new record file each consignment once" with scenarios {
+  with_sample(() => {
+    check_concurrent("{on_record} -j 1", "{on_record} -j 1", reads: [on_record], busy: [
+      "another run",
+    ])
   })
 }
