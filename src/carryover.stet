@@ -9,17 +9,21 @@ import ./ledger { Filing, Ledger }
 // `due` has the ids of the manifest's consignments that this run is to file.
 pub data Carryover { history: History = History(), due: Set<Text> = Set() }
 
-pub fn Carryover.new(take history: History, manifest: [Consignment]) -> Carryover {
+pub fn Carryover.new(
+  take history: History,
+  manifest: [Consignment],
+  refile: Set<Text>,
+) -> Carryover {
   var due = Set<Text>()
   for consignment in manifest {
-    if is_due(consignment, history) { due.add(consignment.id) }
+    if is_due(consignment, history, refile) { due.add(consignment.id) }
   }
 
   Carryover { history, due }
 }
 
 // Fails if a consignment that customs may have accepted has changed since.
-fn is_due(consignment: Consignment, history: History) -> Bool {
+fn is_due(consignment: Consignment, history: History, refile: Set<Text>) -> Bool {
   last = history.latest.get(consignment.id) else return true
   has_changed = not are_same_lines(consignment.lines, last.lines.map(saved => saved.line))
   if has_changed and not last.is_rejected() {
@@ -27,7 +31,7 @@ fn is_due(consignment: Consignment, history: History) -> Bool {
     fail Invalid { message: "the lines of {consignment.id} have changed, but its filing {status}" }
   }
 
-  has_changed
+  last.is_rejected() and (has_changed or refile.has(consignment.id))
 }
 
 fn are_same_lines(first: [Line], second: [Line]) -> Bool { first.sorted() == second.sorted() }

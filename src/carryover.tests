@@ -12,8 +12,8 @@ fn ledger_after(entries: [Entry], licenses: [License]) -> Ledger {
   opening_ledger(history_of(entries), licenses, today)
 }
 
-fn due_ids(entries: [Entry], manifest: [Consignment]) -> List<Text> {
-  Carryover(history_of(entries), manifest).due.keys()
+fn due_ids(entries: [Entry], manifest: [Consignment], refile: [Text] = []) -> List<Text> {
+  Carryover(history_of(entries), manifest, Set.of(refile)).due.keys()
 }
 
 fn any_but_a_rejection() -> Answer? { each(some(Answer.accepted), some(:queried("")), none) }
@@ -52,6 +52,16 @@ test "a rejected consignment is due if it has changed since its last filing" {
   entries = [filed_entry("C0", 5), rejected, filed_entry("C0", 6), rejected]
   expect due_ids(entries, cheese_consignments([6])).is_empty()
   expect due_ids(entries, cheese_consignments([5])) == ["C0"]
+}
+
+test "naming a consignment only makes it due if it was rejected" {
+  entries = [
+    filed_entry("C0", 5),
+    filed_entry("C1", 5),
+    settled_entry("C0", any_but_a_rejection()),
+    settled_entry("C1", :rejected("")),
+  ]
+  expect due_ids(entries, cheese_consignments([5, 5, 5]), ["C0", "C1", "C2"]) == ["C1", "C2"]
 }
 
 test "the order of rows is no change, but any field is, and so is a row that's repeated" {

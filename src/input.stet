@@ -136,3 +136,15 @@ pub fn read_answers(text: Str, consignments: [Consignment]) -> Simulator {
 
   Simulator { replies }
 }
+
+pub fn read_refile(ids: [Text], consignments: [Consignment]) -> Set<Text> {
+  known = Set.of(consignments.map(consignment => consignment.id))
+  refile = Set.of(ids.map(id => normalize(id)))
+  for id in refile {
+    if not known.has(id) {
+      fail Invalid { message: "--refile names {id}, which isn't in the manifest" }
+    }
+  }
+
+  refile
+}

@@ -30,19 +30,22 @@ type Wait = Duration where it > 0s, "has to be longer than 0s"
 
 // Files a ship's consignments with a simulated customs service, drawing down import licenses.
 data Options {
-  manifest: cli.File,   // CSV: consignment, product, origin, quantity, value, needs_license
-  licenses: cli.File,   // CSV: license, products, origins, quantity, expires
-  date: Date?,          // the date of filing, if it isn't today
-  jobs: Jobs = 8,       // how many filings to wait for at once
-  timeout: Wait = 30s,  // how long to wait for each answer
-  deadline: Wait?,      // stop and report after this long
-  answers: cli.File?,   // what customs says, as CSV: consignment, answer, delay_ms, note
-  seed: Int?,           // without --answers, customs makes them up from this number, or from 0
-  record: cli.File?,    // keep every filing and answer in this file, from one run to the next
-} where answers is none or seed is none, "--answers and --seed can't be used together"
+  manifest: cli.File,       // CSV: consignment, product, origin, quantity, value, needs_license
+  licenses: cli.File,       // CSV: license, products, origins, quantity, expires
+  date: Date?,              // the date of filing, if it isn't today
+  jobs: Jobs = 8,           // how many filings to wait for at once
+  timeout: Wait = 30s,      // how long to wait for each answer
+  deadline: Wait?,          // stop and report after this long
+  answers: cli.File?,       // what customs says, as CSV: consignment, answer, delay_ms, note
+  seed: Int?,               // without --answers, customs makes them up from this number, or from 0
+  record: cli.File?,        // keep every filing and answer in this file, from one run to the next
+  refile: List<Text> = [],  // file this rejected consignment again, though it hasn't changed
+}
+  where answers is none or seed is none, "--answers and --seed can't be used together",
+    refile.is_empty() or record is not none, "--refile needs --record"
 
 Options is cli.Cli {
-  manifest as "MANIFEST", licenses as "LICENSES", jobs as "-j --jobs"
+  manifest as "MANIFEST", licenses as "LICENSES", jobs as "-j --jobs", refile as "--refile ID"
 }
 
 // `carryover` and `record` are none without --record.
@@ -66,12 +69,13 @@ fn Setup.load(options: Options) -> Setup {
   today = options.date else zone.local(system.time_zone()).to_local(Clock.now()).date
   file = options.record
     else return Setup { consignments, ledger: Ledger(licenses, today), simulator }
+  refile = input.read_refile(options.refile, consignments)
   path = file.path()
   if not io.exists(path) { record.create(path) }
 
   (book, history) = record.open(path)
   ledger = opening_ledger(history, licenses, today)
-  carryover = Carryover(history, consignments)
+  carryover = Carryover(history, consignments, refile)
   book.begin()
   Setup { consignments, ledger, simulator, carryover, record: book }
 }

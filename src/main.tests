@@ -304,6 +304,34 @@ test "if the record fails later, no more is filed, and the report is still print
   })
 }
 
+test "--refile files a rejected consignment again, once, if it fits" with scenarios {
+  with_sample(() => {
+    expect run_command(on_record).exit_code == 1
+    short = run_command("{on_record} --refile BL-101").stdout
+    expect short.contains("Filed 0 in this run.\n")
+    expect short.contains(
+      "BL-101   line 1, 600 of 0406.90 from CH: 550 short on DAIRY-MAR, DAIRY-JUN;"
+    )
+
+    write_file("licenses", sample_licenses.replace(",600,", ",1150,"))
+    again = run_command("{on_record} --refile bl-101 --refile BL-101 --refile BL-102").stdout
+    expect again.contains("Filed 2 in this run.\n")  // BL-104 gets what's given back.
+    expect again.contains("BL-101   filing 2: rejected (no health certificate)\n")
+  })
+}
+
+test "--refile needs a record, and an id in the manifest" with scenarios {
+  with_sample(() => {
+    expect run_command("{on_record} --refile BL-9")
+      == refusal("--refile names BL-9, which isn't in the manifest")
+    expect read_file("book") is none
+    run = run_command("manifest licenses --refile BL-101")
+    expect run.exit_code == 2
+      and run.stdout == ""
+      and run.stderr.contains("--refile needs --record")
+  })
+}
+
 test "two runs that start together on a new record file each consignment once" with scenarios {
   with_sample(() => {
     check_concurrent("{on_record} -j 1", "{on_record} -j 1", reads: [on_record], busy: [

@@ -86,7 +86,7 @@ test "with a record, each reason has its filing's number, and other ships' open 
   var ledger = opening_ledger(history, [license_for("L", ["CHEESE"], 100)], today)
   expect ledger.reserve(consignments[2]) is :made(_)
 
-  expect render(consignments, ledger, Carryover(history, consignments)) == """
+  expect render(consignments, ledger, Carryover(history, consignments, Set())) == """
     Cleared 0 of 4 consignments on 2027-03-01.
     Filed 1 in this run.
 
