@@ -2,9 +2,41 @@
 import time { Date }
 import ./cargo { Consignment, License, Line }
 import ./declaration { Declaration, Part, SplitLine }
-import ./history { History, PastFiling, SavedLine }
-import ./input { Invalid }
+import ./history { Entry, History, PastFiling, SavedLine, Settled }
+import ./input { Decision, Invalid }
 import ./ledger { Filing, Ledger }
+
+// Settles the open filings that the decisions name, and returns the entries for the record.
+pub fn apply_decisions(edit history: History, decisions: [Decision]) -> List<Entry> {
+  var entries = List<Entry>()
+  for decision in decisions {
+    if not is_news(decision, history) { continue }
+    entry: Entry = :settled(Settled { consignment: decision.consignment, answer: decision.answer })
+    if not history.add(entry) { panic("an open filing can be settled") }
+    entries.push(entry)
+  }
+
+  entries
+}
+
+// Returns false if the decision repeats what's recorded, and fails if it goes against that.
+fn is_news(decision: Decision, history: History) -> Bool {
+  named = "filing {decision.filing} of {decision.consignment}"
+  if not 1 <= decision.filing < history.next_number(decision.consignment) {
+    fail Invalid { message: "--decisions names {named}, which isn't in the record" }
+  }
+
+  last = history.latest[decision.consignment]
+  if decision.filing == last.number and last.is_open() { return true }
+
+  was_rejected = decision.filing < last.number or last.is_rejected()
+  if was_rejected != (decision.answer is :rejected(_)) {
+    recorded = if was_rejected { "rejected" } else { "accepted" }
+    fail Invalid { message: "--decisions contradicts {named}, which was {recorded}" }
+  }
+
+  false
+}
 
 // `due` has the ids of the manifest's consignments that this run is to file.
 pub data Carryover { history: History = History(), due: Set<Text> = Set() }

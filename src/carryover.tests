@@ -83,3 +83,41 @@ test "a saved line whose parts don't add up is refused" {
   lines: List<SavedLine> = [SavedLine { line: line_of("CHEESE", 5), parts: [] }]
   expect ledger_after([:filed(Filed { consignment: "A", lines })], []) fails Invalid { .. }
 }
+
+// Returns the answer that A's second filing ends up with, and how many entries that took.
+fn decide(second: Answer?, filing: Int, answer: Answer) -> (Answer?, Int) {
+  var history = history_of([
+    filed_entry("A", 5),
+    settled_entry("A", :rejected("first")),
+    filed_entry("A", 5),
+    settled_entry("A", second),
+  ])
+  entries = apply_decisions(edit history, [Decision { consignment: "A", filing, answer }])
+  (history.latest["A"].answer, entries.size)
+}
+
+test "a decision settles an open filing" {
+  answer = each(Answer.accepted, :rejected("late"))
+  expect decide(each(some(Answer.queried("")), none), 2, answer) == (answer, 1)
+}
+
+test "a decision that repeats an answer changes nothing, not even its note or a later filing" {
+  expect decide(:accepted, 2, :accepted) == (:accepted, 0)
+  expect decide(:rejected("second"), 2, :rejected("other")) == (:rejected("second"), 0)
+  expect decide(none, 1, :rejected("")) == (none, 0)
+}
+
+test "a decision that contradicts an answer is refused" {
+  expect decide(:accepted, 2, :rejected("")) fails Invalid {
+    message: "--decisions contradicts filing 2 of A, which was accepted",
+  }
+
+  expect decide(:rejected(""), 2, :accepted) fails Invalid { .. }
+  expect decide(each(some(Answer.accepted), none), 1, :accepted) fails Invalid {
+    message: "--decisions contradicts filing 1 of A, which was rejected",
+  }
+}
+
+test "a decision on a filing that was never made is refused" {
+  expect decide(none, each(-1, 0, 3), :rejected("")) fails Invalid { .. }
+}

@@ -102,12 +102,12 @@ pub fn read_licenses(text: Str) -> List<License> {
   licenses.values()
 }
 
-type Decision = accept | query | reject
+type AnswerCell = accept | query | reject
 type Milliseconds = Int where it >= 0
 
 data AnswerRow is csv.Csv {
   consignment: Code,
-  answer: Decision,
+  answer: AnswerCell,
   delay_ms: Milliseconds,
   note: Text,
 }
@@ -135,6 +135,32 @@ pub fn read_answers(text: Str, consignments: [Consignment]) -> Simulator {
   }
 
   Simulator { replies }
+}
+
+type AcceptOrReject = accept | reject
+
+data DecisionRow is csv.Csv { consignment: Code, filing: Int, answer: AcceptOrReject, note: Text }
+
+// An answer that came after the run that made the filing. It's never a query.
+pub data Decision { consignment: Text, filing: Int, answer: Answer }
+
+pub fn read_decisions(text: Str) -> List<Decision> {
+  var decisions = List<Decision>(), seen = Set<(Text, Int)>()
+  for (line, row) in read_rows<DecisionRow>(text) {
+    id = normalize(row.consignment)
+    if not seen.add((id, row.filing)) {
+      fail Invalid { message: "filing {row.filing} of {id} is listed again, on line {line}" }
+    }
+
+    answer: Answer = match row.answer {
+      :accept => :accepted
+      :reject => :rejected(row.note)
+    }
+
+    decisions.push(Decision { consignment: id, filing: row.filing, answer })
+  }
+
+  decisions
 }
 
 pub fn read_refile(ids: [Text], consignments: [Consignment]) -> Set<Text> {

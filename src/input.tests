@@ -71,3 +71,19 @@ test "an answer has to be the only one for a consignment in the manifest" {
     message: "C0 is listed again, on line 3",
   }
 }
+
+fn decisions(rows: Str) -> List<Decision> {
+  read_decisions("consignment,filing,answer,note\n{rows}")
+}
+
+test "a decision accepts or rejects one filing, which is only named once" {
+  expect decisions("a,1,reject,No\nA,2,accept,") == [
+    Decision { consignment: "A", filing: 1, answer: :rejected("No") },
+    Decision { consignment: "A", filing: 2, answer: :accepted },
+  ]
+  expect decisions("A,1,accept,\na,1,accept,") fails Invalid {
+    message: "filing 1 of A is listed again, on line 3",
+  }
+
+  expect decisions("A,1,query,") fails csv.RecordError { .. }
+}

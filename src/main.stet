@@ -8,10 +8,11 @@ import system
 import tasks
 import time { Date }
 import zone
-import ./cargo { Consignment, License }
-import ./carryover { Carryover, opening_ledger }
+import ./cargo { Consignment }
+import ./carryover { Carryover, apply_decisions, opening_ledger }
 import ./customs { Customs }
 import ./dispatch { Jobs, Pace }
+import ./history { History }
 import ./input
 import ./ledger { Ledger }
 import ./record { Record }
@@ -39,10 +40,12 @@ data Options {
   answers: cli.File?,       // what customs says, as CSV: consignment, answer, delay_ms, note
   seed: Int?,               // without --answers, customs makes them up from this number, or from 0
   record: cli.File?,        // keep every filing and answer in this file, from one run to the next
+  decisions: cli.File?,     // later answers, as CSV: consignment, filing, answer, note
   refile: List<Text> = [],  // file this rejected consignment again, though it hasn't changed
 }
   where answers is none or seed is none, "--answers and --seed can't be used together",
-    refile.is_empty() or record is not none, "--refile needs --record"
+    refile.is_empty() or record is not none, "--refile needs --record",
+    decisions is none or record is not none, "--decisions needs --record"
 
 Options is cli.Cli {
   manifest as "MANIFEST", licenses as "LICENSES", jobs as "-j --jobs", refile as "--refile ID"
@@ -70,13 +73,28 @@ fn Setup.load(options: Options) -> Setup {
   file = options.record
     else return Setup { consignments, ledger: Ledger(licenses, today), simulator }
   refile = input.read_refile(options.refile, consignments)
-  path = file.path()
-  if not io.exists(path) { record.create(path) }
+  decisions = if options.decisions is some(listed) {
+    parse_file(listed, input.read_decisions)
+  } else {
+    []
+  }
 
-  (book, history) = record.open(path)
+  path = file.path()
+  if not io.exists(path) {
+    // A new record would refuse any decision, and a run that's refused mustn't create one.
+    var blank = History()
+    _ = apply_decisions(edit blank, decisions)
+    record.create(path)
+  }
+
+  var (book, history) = record.open(path)
+  settled = apply_decisions(edit history, decisions)
   ledger = opening_ledger(history, licenses, today)
   carryover = Carryover(history, consignments, refile)
+
+  // Nothing is written until all the checks have passed.
   book.begin()
+  if not settled.is_empty() { book.add(settled) }
   Setup { consignments, ledger, simulator, carryover, record: book }
 }
 

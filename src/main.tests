@@ -332,6 +332,32 @@ test "--refile needs a record, and an id in the manifest" with scenarios {
   })
 }
 
+const rejection = "consignment,filing,answer,note\nBL-102,1,reject,no invoice\n"
+
+test "what a decision gives back is used in that run, and the decision is kept" with scenarios {
+  with_sample(() => {
+    expect run_command(on_record).exit_code == 1
+    write_file("decisions", rejection)
+    report = run_command("{on_record} --decisions decisions").stdout
+    expect report.starts_with("Cleared 3 of 6 consignments on 2027-03-01.\nFiled 1 in this run.\n")
+    expect report.contains("BL-102   rejected (no invoice)\n")
+    expect run_command(on_record).stdout == report.replace("Filed 1", "Filed 0")
+  })
+}
+
+test "--decisions needs a record, and doesn't create one" with scenarios {
+  with_sample(() => {
+    write_file("decisions", rejection)
+    expect run_command("{on_record} --decisions decisions")
+      == refusal("--decisions names filing 1 of BL-102, which isn't in the record")
+    expect read_file("book") is none
+    run = run_command("manifest licenses --decisions decisions")
+    expect run.exit_code == 2
+      and run.stdout == ""
+      and run.stderr.contains("--decisions needs --record")
+  })
+}
+
 test "two runs that start together on a new record file each consignment once" with scenarios {
   with_sample(() => {
     check_concurrent("{on_record} -j 1", "{on_record} -j 1", reads: [on_record], busy: [
