@@ -15,7 +15,7 @@
 8. A run that's stopped by the deadline, Ctrl-C, SIGTERM or SIGHUP still reports all that it filed.
 9. Whatever is reported as filed was sent to customs, however the run ends. A filing that's reported as interrupted may not have been.
 10. With a record, nothing reaches customs before it's safe in the record, and the record opens however a run ends.
-11. A run that's refused files nothing, and leaves the record as it was.
+11. A run that's refused files nothing, and leaves the record as it was. If the disk fails a write and won't let it be taken back, the message says so.
 
 ## Other rules
 - After a signal the program waits until its report has been read, and then ends by that signal. Only a second Ctrl-C ends it sooner, and that loses the report.
@@ -37,5 +37,5 @@
 - An amended license keeps its recorded filings, even if it no longer covers their goods. A license that only rejected filings used may be dropped.
 - A decision that repeats a rejection keeps the first note.
 - A seed gives a consignment the same answer in every run on the same manifest, even if it's filed again.
-- An empty file isn't a record, and one that has been cut short is damaged. A run that's refused doesn't create a missing record.
+- An empty file isn't a record, and one that has been cut short is damaged. A run that's refused for its other files or options doesn't create a missing record.
 - If the record can't be written during a run, the answers to filings that were already sent are still waited for and reported. The next run shows those filings as interrupted.

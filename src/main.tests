@@ -290,10 +290,14 @@ test "if the record fails later, no more is filed, and the report is still print
     write_file("answers", slow_answers)
     process = start_command("{on_record} -j 1")
     wait(2s)
-    set_disk_fault(each(DiskFault.full, :error))
+    (fault, cause) = each(
+      (DiskFault.full, `"book": the disk is full`),
+      (DiskFault.error, `"book (the last write may remain)": the system reported an error`),
+    )
+    set_disk_fault(fault)
     expect process.wait_for_exit(1m) == 3
     expect process.stderr()
-      .starts_with(`clear-ship: the record couldn't be written, so no more was filed: "book"`)
+      == "clear-ship: the record couldn't be written, so no more was filed: {cause}\n"
     report = process.stdout()
     expect report.starts_with("Cleared 0 of 6 consignments on 2027-03-01.\nFiled 1 in this run.\n")
     expect report.contains("BL-101   rejected\nBL-102   the run ended before it was filed\n")
@@ -363,5 +367,30 @@ test "two runs that start together on a new record file each consignment once" w
     check_concurrent("{on_record} -j 1", "{on_record} -j 1", reads: [on_record], busy: [
       "another run",
     ])
+  })
+}
+
+test "whatever fails in a run, the record opens, and keeps what was reported" with scenarios {
+  with_sample(() => {
+    is_second_day = each(false, true)
+    if is_second_day { expect run_command(on_record).exit_code == 1 }
+    write_file("decisions", rejection)
+    command = if is_second_day { "{on_record} --decisions decisions" } else { on_record }
+    before = read_file("book")
+    run = simulate(() => run_command(command))
+    if run.exit_code == 2 {
+      // If the disk won't let a failed write be taken back either, the run has to say so.
+      is_admitted = run.stderr.contains("the last write may remain")
+      expect run.stdout == "" and (before is none or read_file("book") == before or is_admitted)
+    }
+
+    power_loss()
+    next = run_command(command)
+    expect next.exit_code == 1 and next.stderr == "" and not next.stdout.contains("filing 2")
+    if run.exit_code == 1 { expect next.stdout.lines()[2..] == run.stdout.lines()[2..] }
+
+    // What the next run added has to last too.
+    power_loss()
+    expect run_command(on_record).stdout.lines()[2..] == next.stdout.lines()[2..]
   })
 }

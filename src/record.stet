@@ -84,16 +84,25 @@ pub fn open(path: Path) -> (Record, History) {
 // This has to come before `add`.
 pub fn Record.begin(self) {
   io.sync_parent(@path)
-  reset(@file, @header)
-  @file.write_at(@header.end(), "\n")
-  @file.resize(@header.end())
+
+  // After a failed sync, the header on the disk may still count what's about to be cut off.
+  write_header(@file, @header)
+  {
+    @file.write_at(@header.end(), "\n")
+    cut_back(@file, @header)
+  } catch e {
+    fail @undo(e)
+  }
 }
 
-// The header goes first, since the one on the disk may still count what's about to be cut off.
-fn reset(file: io.File, header: Header) {
+fn write_header(file: io.File, header: Header) {
   file.write_at(0, header.text())
   file.sync()
+}
+
+fn cut_back(file: io.File, header: Header) {
   file.resize(header.end())
+  file.sync()
 }
 
 // If this succeeds, the entries will survive a power cut.
@@ -109,11 +118,9 @@ pub fn Record.add(edit self, entries: [Entry]) {
   {
     @file.write_at(@header.end(), lines)
     @file.sync()
-    @file.write_at(0, header.text())
-    @file.sync()
+    write_header(@file, header)
   } catch e {
-    @undo() catch _ {}  // The record opens all the same, but it may have these entries.
-    fail e
+    fail @undo(e)
   }
 
   @header = header
@@ -126,8 +133,18 @@ fn Record.check_unchanged(self) {
   if not is_named or ours.size != @header.end() { fail @file.error(:changed) }
 }
 
-// A handle whose sync has failed can't write any more, so this takes a new one.
-fn Record.undo(self) {
-  file = io.open_to_write(@path, create: false)
-  if file.stat().is_same_file(@file.stat()) { reset(file, @header) }
+// Takes back a write that failed, through a new handle, since one whose sync has failed can't write
+// any more. If this fails too, the record still opens, but the failure that's returned says that it
+// may have changed.
+fn Record.undo(self, failure: io.Error) -> io.Error {
+  {
+    file = io.open_to_write(@path, create: false)
+    if not file.stat().is_same_file(@file.stat()) { return failure }
+    if file.read_exact(0, header_size) != @header.text().bytes { write_header(file, @header) }
+    cut_back(file, @header)
+  } catch _ {
+    return io.Error { ..failure, path: "{failure.path} (the last write may remain)" }
+  }
+
+  failure
 }

@@ -99,6 +99,28 @@ test "a write or a sync that fails leaves the record as it was" {
   expect io.read("book") == before
 }
 
+test "a start that fails leaves the record as it was" {
+  append([filed_entry("A", 5)])
+  before = io.read("book")
+  (record, _) = open("book")
+  Fs.failing_changes = [each(0..6)]
+  expect record.begin() fails io.Error { path: "book", .. }
+  expect io.read("book") == before
+}
+
+test "a write that can't be taken back is admitted, and the record still opens" {
+  append([filed_entry("A", 5)])
+  var (record, _) = open("book")
+  Fs.failing_changes = [3, 0]
+  expect record.add([filed_entry("B", 5)]) fails io.Error {
+    path: "book (the last write may remain)",
+    ..,
+  }
+
+  _ = take record
+  expect filed_ids().has("A")
+}
+
 test "nothing is added once the record has been removed, replaced or emptied" {
   create("book")
   var (record, _) = open("book")
