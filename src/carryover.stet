@@ -8,6 +8,15 @@ import ./ledger { Filing, Ledger }
 
 // Settles the open filings that the decisions name, and returns the entries for the record.
 pub fn apply_decisions(edit history: History, decisions: [Decision]) -> List<Entry> {
+  // An acceptance or a rejection is final, and no filing is lost or has its lines changed.
+  claim every id: Text {
+    if (old history).latest.get(id) is some(before) {
+      history.latest.get(id) is some(after)
+        and after.lines == before.lines
+        and (before.is_open() or after == before)
+    }
+  }
+
   var entries = List<Entry>()
   for decision in decisions {
     if not is_news(decision, history) { continue }
@@ -46,6 +55,28 @@ pub fn Carryover.new(
   manifest: [Consignment],
   refile: Set<Text>,
 ) -> Carryover {
+  claim if succeeds { identical(result.history, old history) }
+
+  // No consignment is filed again unless its last filing was rejected.
+  claim if succeeds {
+    every id in result.due {
+      if result.history.latest.get(id) is some(last) { last.answer is some(:rejected(_)) }
+    }
+  }
+
+  // And none that's new, or that's rejected and named, is passed over.
+  claim if succeeds {
+    every consignment in manifest {
+      if result.history.latest.get(consignment.id) is some(last) {
+        if last.answer is some(:rejected(_)) and refile.has(consignment.id) {
+          result.due.has(consignment.id)
+        }
+      } else {
+        result.due.has(consignment.id)
+      }
+    }
+  }
+
   var due = Set<Text>()
   for consignment in manifest {
     if is_due(consignment, history, refile) { due.add(consignment.id) }
@@ -68,14 +99,65 @@ fn is_due(consignment: Consignment, history: History, refile: Set<Text>) -> Bool
 
 fn are_same_lines(first: [Line], second: [Line]) -> Bool { first.sorted() == second.sorted() }
 
+// Says that the line has just the saved parts, each on a license with the saved id.
+spec fn is_as_saved(split: SplitLine, saved: SavedLine, licenses: [License]) -> Bool {
+  split.line == saved.line
+    and split.parts.size == saved.parts.size
+    and every at, part in split.parts {
+      part.quantity == saved.parts[at].quantity
+        and part.value == saved.parts[at].value
+        and if part.license is some(used) {
+          used < licenses.size and saved.parts[at].license == licenses[used].id
+        } else {
+          saved.parts[at].license is none
+        }
+    }
+}
+
+spec fn is_as_filed(filing: Filing, past: PastFiling, licenses: [License]) -> Bool {
+  filing.answer == past.answer
+    and filing.declaration.lines.size == past.lines.size
+    and every at, split in filing.declaration.lines { is_as_saved(split, past.lines[at], licenses) }
+}
+
+spec fn is_index_of(positions: Map<Text, Size>, licenses: [License]) -> Bool {
+  every id, at in positions { at < licenses.size and licenses[at].id == id }
+}
+
 // Returns a ledger with the accepted and open filings of every ship. Rejected ones are left out,
 // since their licenses needn't be listed any more.
 pub fn opening_ledger(history: History, licenses: [License], today: Date) -> Ledger {
+  claim if succeeds {
+    identical(result.licenses, licenses) and result.today == today
+  }
+
+  claim if succeeds {
+    every id: Text {
+      if history.latest.get(id) is some(past) and past.answer is not some(:rejected(_)) {
+        result.filings.get(id) is some(filing) and is_as_filed(filing, past, licenses)
+      } else {
+        not result.filings.has(id)
+      }
+    }
+  }
+
   var positions = Map<Text, Size>()
   for at, license in licenses { positions[license.id] = at }
 
+  prove is_index_of(positions, licenses)
+
   var filings = Map<Text, Filing>()
   for id, past in history.latest {
+    invariant every done, filing in filings {
+      history.latest.get(done) is some(was)
+        and not was.is_rejected()
+        and is_as_filed(filing, was, licenses)
+    }
+
+    invariant every done, was in history.latest {
+      _rest.has(done) or was.is_rejected() or filings.has(done)
+    }
+
     if not past.is_rejected() { filings[id] = restore_filing(id, past, positions) }
   }
 
@@ -83,6 +165,10 @@ pub fn opening_ledger(history: History, licenses: [License], today: Date) -> Led
 }
 
 fn restore_filing(id: Str, past: PastFiling, positions: Map<Text, Size>) -> Filing {
+  claim every licenses: [License] {
+    if succeeds and is_index_of(positions, licenses) { is_as_filed(result, past, licenses) }
+  }
+
   var lines = List<SplitLine>()
   for saved in past.lines { lines.push(restore_line(id, saved, positions)) }
 
@@ -90,6 +176,10 @@ fn restore_filing(id: Str, past: PastFiling, positions: Map<Text, Size>) -> Fili
 }
 
 fn restore_line(id: Str, saved: SavedLine, positions: Map<Text, Size>) -> SplitLine {
+  claim every licenses: [License] {
+    if succeeds and is_index_of(positions, licenses) { is_as_saved(result, saved, licenses) }
+  }
+
   var parts = List<Part>()
   for part in saved.parts {
     license: Size? = if part.license is some(name) {

@@ -9,7 +9,7 @@ pub type Answer = accepted | queried(Text) | rejected(Text)
 pub unique type Envelope { pub readonly declaration: Declaration } must finish
 
 pub fn Envelope.new(take declaration: Declaration) -> Envelope {
-  claim result.declaration == declaration
+  claim identical(result.declaration, declaration)
 
   Envelope { declaration }
 }

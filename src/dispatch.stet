@@ -64,9 +64,19 @@ fn clerk(idle: tasks.Notify, timeout: Duration) -> Text? {
   // It only sends what has just been entered in the ledger, and sends that once.
   claim before Customs.file(sent) {
     last Desk.next returned some(:send(reserved))
-      and sent.declaration == reserved
+      and identical(sent.declaration, reserved)
       and Customs.file.calls.size
         < Desk.next.calls.count(call => call.result is some(some(:send(_))))
+  }
+
+  // Nothing is sent until the scribe has said that it's safe in the record.
+  claim before Customs.file(sent) {
+    last scribe.save_filing(saved) returned true and identical(saved, sent.declaration)
+  }
+
+  // The record is told each answer before the ledger can give anything back for it.
+  claim before Desk.settle(consignment, answer) {
+    last scribe.note_answer(noted, given) returned _ and noted == consignment and given == answer
   }
 
   // The ledger is told just what customs said, and about the filing that it was said of.
@@ -82,6 +92,7 @@ fn clerk(idle: tasks.Notify, timeout: Duration) -> Text? {
   while tasks.yield_now() and idle.wait_for_item(() => Desk.next()) is :ok(step) {
     idle.wake_one()
     :send(declaration) = step else break
+    prove last Desk.next returned some(:send(reserved)) and identical(declaration, reserved)
     if not scribe.save_filing(declaration) {
       Desk.abandon()
       idle.wake_one()

@@ -48,6 +48,17 @@ pub fn History.new() -> History { History {} }
 
 // Returns false, and changes nothing, if the entry can't follow the earlier ones.
 pub fn History.add(edit self, take entry: Entry) -> Bool {
+  claim result or identical(self, old self)
+
+  // An accepted or open filing is never replaced or dropped, and an acceptance is never undone.
+  claim every id: Text {
+    if (old @latest).get(id) is some(before) and not before.is_rejected() {
+      @latest.get(id) is some(after)
+        and after.lines == before.lines
+        and (before.is_open() or after == before)
+    }
+  }
+
   match take entry {
     :filed(filed) => @add_filing(filed)
     :settled(settled) => @settle(settled)

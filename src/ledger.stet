@@ -9,7 +9,7 @@ pub data Filing { declaration: Declaration, answer: Answer? = none }
 
 // What accepted and unanswered filings have of a license. A query decides nothing, so a queried
 // filing counts as unanswered.
-pub spec fn committed(filings: Map<Text, Filing>, license: Int) -> Int {
+spec fn committed(filings: Map<Text, Filing>, license: Int) -> Int {
   filings.values().sum(filing => {
     if filing.answer is some(:rejected(_)) { 0 } else { filing.declaration.drawn_on(license) }
   })
@@ -57,8 +57,13 @@ pub fn Ledger.resume(licenses: [License], today: Date, take filings: Map<Text, F
     if filing.answer is not some(:rejected(_)) { add_draws(filing.declaration, edit totals) }
   }
 
+  prove every at in 0..licenses.size { totals[at] == committed(filings, at) }
+
   var free = List<Quantity>()
   for at, license in licenses {
+    invariant free.size == at
+    invariant every done in 0..at { free[done] + totals[done] == licenses[done].quantity }
+
     if totals[at] > license.quantity {
       fail TooSmall { license: license.id, quantity: license.quantity, committed: totals[at] }
     }

@@ -68,6 +68,12 @@ fn Queue.end(edit self, state: State) {
 // Returns whether the declaration may be sent. It waits for the disk even if the run has been
 // stopped, since a filing that's in the record has to be sent.
 pub fn save_filing(declaration: Declaration) -> Bool {
+  claim if result {
+    last Tray.add_filing(added) returned number
+      and added == declaration
+      and (number is none or (last Tray.is_saved(asked) returned some(true) and number == asked))
+  }
+
   number = Tray.add_filing(declaration) else return true
   tasks.uncanceled(forever, () => has_written.wait_for_item(() => Tray.is_saved(number)))
     is :ok(true)
@@ -78,19 +84,31 @@ pub fn note_answer(consignment: Str, answer: Answer?) { Tray.add_answer(consignm
 
 pub fn close() { Tray.end(:closed) }
 
-// Saves entries until the tray is closed and empty, or until a write fails.
+// Saves entries until the tray is closed and empty, or until a write fails. A signal doesn't stop
+// it.
 pub fn write_all(edit record: Record) -> io.Error? {
-  tasks.uncanceled(forever, () => {
-    while has_work.wait_for_item(() => Tray.take_waiting()) is :ok(entries)
-        and not entries.is_empty() {
-      record.add(entries) catch e {
-        Tray.end(:failed)
-        return e
-      }
+  tasks.uncanceled(forever, () => write_batches(edit record))
+}
 
-      Tray.confirm(entries.size)
+fn write_batches(edit record: Record) -> io.Error? {
+  // Only entries that have just been written are counted as saved.
+  claim before Tray.confirm(count) {
+    last Tray.take_waiting returned some(taken)
+      and last Record.add(_, written) returned _
+      and identical(written, taken)
+      and count == taken.size
+  }
+
+  while has_work.wait_for_item(() => Tray.take_waiting()) is :ok(entries)
+      and not entries.is_empty() {
+    prove last Tray.take_waiting returned some(taken) and identical(entries, taken)
+    record.add(entries) catch e {
+      Tray.end(:failed)
+      return e
     }
 
-    none
-  })
+    Tray.confirm(entries.size)
+  }
+
+  none
 }
