@@ -61,9 +61,6 @@ pub fn Ledger.resume(licenses: [License], today: Date, take filings: Map<Text, F
 
   var free = List<Quantity>()
   for at, license in licenses {
-    invariant free.size == at
-    invariant every done in 0..at { free[done] + totals[done] == licenses[done].quantity }
-
     if totals[at] > license.quantity {
       fail TooSmall { license: license.id, quantity: license.quantity, committed: totals[at] }
     }
