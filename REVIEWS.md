@@ -12,7 +12,7 @@
 **A run that's cut short could report consignments as filed though customs never got them.** Take 25,000 consignments, enough licenses, an answers file with no rows, so that customs accepts everything at once, and `--deadline 100ms`. Each consignment has to be either cleared or "the run ended before it was filed", since customs keeps nobody waiting. In 8 runs of 9, one was reported as "no answer from customs; holds 42 of L188, …", and the balances counted that as unanswered. SIGTERM did the same to as many as five consignments in one run. A broker would wait for that answer and not file it, while storage charges run.
 
 ### For the owner to decide
-These were all seen, and the spec doesn't settle them. The first three are open questions in NOTES.md.
+These were all seen, and the spec doesn't settle them. The owner has since decided: `--record` answers 1, 3 and 4, and the rest stay as they are.
 1. Nothing is saved, so a second run files everything again, from full licenses. Both runs together can exceed a license.
 2. A consignment doesn't wait for an earlier license that may come back. In the sample, BL-102 takes DAIRY-JUN just before DAIRY-MAR is given back.
 3. A queried or timed-out filing holds its quantities to the end of the run, even if that keeps others out.

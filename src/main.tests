@@ -336,7 +336,7 @@ test "--refile needs a record, and an id in the manifest" with scenarios {
   })
 }
 
-const rejection = "consignment,filing,answer,note\nBL-102,1,reject,no invoice\n"
+const rejection: Str = embed "../sample/decisions.csv"
 
 test "what a decision gives back is used in that run, and the decision is kept" with scenarios {
   with_sample(() => {
