@@ -1,8 +1,7 @@
 # Notes
 
 ## Open questions
-- May a later ship use an id again? The ticket says that an id means the same consignment in every manifest. So one that's used again with the very same lines is reported as it was filed the first time, and isn't filed.
-- How is an interrupted filing closed if customs never got it? The ticket only has `accept` and `reject`, so reject it with `--decisions`, and then `--refile` it.
+- What should `--merge` do with rows of the same goods that disagree on `needs_license`? The ticket keeps the first row's word, but if that's `no`, a later row's goods would be filed without their license, against rule 4. So the merged line needs a license if any of its rows does, and then all of it draws on licenses, even the rows that said `no`. Keeping such rows apart, or refusing the run, would spare the licenses.
 
 ## Rules that must always hold
 1. Accepted and open filings together never exceed a license's quantity, over all runs on one record. An open filing is one that's queried or has no answer.
@@ -16,6 +15,8 @@
 9. Whatever is reported as filed was sent to customs, however the run ends. A filing that's reported as interrupted may not have been.
 10. With a record, nothing reaches customs before it's safe in the record, and the record opens however a run ends.
 11. A run that's refused files nothing, and leaves the record as it was. If the disk fails a write and won't let it be taken back, the message says so.
+12. Merging never changes a consignment's total quantity or value of any product from any origin.
+13. Turning `--merge` on or off never by itself files a consignment again.
 
 ## Other rules
 - After a signal the program waits until its report has been read, and then ends by that signal. Only a second Ctrl-C ends it sooner, and that loses the report.
@@ -28,9 +29,11 @@
 - Of two licenses that expire on the same day, the one listed first is used first.
 - Within a consignment, a line that has other licenses gives up an early one to a line that would otherwise be short.
 - A split line's value is shared by quantity. Odd cents go to the parts that rounding cost the most, and then to the earlier part.
-- Only the manifest says whether goods need a license. Goods that need none draw on none, even if one covers them.
+- Only the manifest says whether goods need a license. Goods that need none draw on none, even if one covers them, unless they're merged with a row that needs one.
 - Ids, product codes and origins match whole, ignoring ASCII case and surrounding spaces, and are printed in capitals. So 0406 doesn't cover 0406.90.
 - Manifest rows with the same id are one consignment, wherever they stand. The report numbers lines within their consignment.
+- With `--merge`, a sum that's too large for a row refuses the run, even if that consignment isn't due to be filed. Without it, such rows are only compared with the record as they stand.
+- The record has the lines that were filed, and not the rows behind them. So rows that add up to a merged filing are no change, however they're divided, but one row that replaces several filed lines is a change.
 - A license or an answer that's listed twice is refused, as is an answer for a consignment that isn't in the manifest.
 - A rejected consignment that's due to be filed again, but is short, is reported with its shortfall and no filing number. `--refile` isn't remembered for the next run.
 - A filing that the timeout, the deadline or a caught signal left unanswered stays "no answer from customs" in later runs. It's only "interrupted" if the end of its wait never reached the record.
