@@ -28,6 +28,16 @@ pub fn SmallLine.need(self) -> Int {
   if @needs_license() { @quantity } else { 0 }
 }
 
+pub fn SmallLine.line(self) -> Line {
+  Line {
+    product: @product.name,
+    origin: @origin.name,
+    quantity: @quantity,
+    value: Money.units(@cents),
+    needs_license: @needs_license(),
+  }
+}
+
 pub data SmallLicense {
   products: [Product; 2],
   origins: [Origin; 2],
@@ -103,13 +113,7 @@ pub type HalfSeconds = Int where 0 <= it <= 16
 pub fn Ship.consignments(self) -> List<Consignment> {
   List.filled_by(@cargo.size, at => Consignment {
     id: "C{at}",
-    lines: @cargo[at].lines.map(line => Line {
-      product: line.product.name,
-      origin: line.origin.name,
-      quantity: line.quantity,
-      value: Money.units(line.cents),
-      needs_license: line.needs_license(),
-    }),
+    lines: @cargo[at].lines.map(small => small.line()),
   })
 }
 
