@@ -5,6 +5,7 @@ import ./declaration { Declaration, Part, SplitLine }
 import ./history { Entry, History, PastFiling, SavedLine, Settled }
 import ./input { Decision, Invalid }
 import ./ledger { Filing, Ledger }
+import ./merging { merge_rows }
 
 // Settles the open filings that the decisions name, and returns the entries for the record.
 pub fn apply_decisions(edit history: History, decisions: [Decision]) -> List<Entry> {
@@ -50,6 +51,7 @@ fn is_news(decision: Decision, history: History) -> Bool {
 // `due` has the ids of the manifest's consignments that this run is to file.
 pub data Carryover { history: History = History(), due: Set<Text> = Set() }
 
+// The manifest has its rows as they stand, so what's due can't depend on --merge.
 pub fn Carryover.new(
   take history: History,
   manifest: [Consignment],
@@ -88,13 +90,19 @@ pub fn Carryover.new(
 // Fails if a consignment that customs may have accepted has changed since.
 fn is_due(consignment: Consignment, history: History, refile: Set<Text>) -> Bool {
   last = history.latest.get(consignment.id) else return true
-  has_changed = not are_same_lines(consignment.lines, last.lines.map(saved => saved.line))
+  has_changed = not is_unchanged(consignment.lines, last.lines.map(saved => saved.line))
   if has_changed and not last.is_rejected() {
     status = if last.is_open() { "is still open" } else { "was accepted" }
     fail Invalid { message: "the lines of {consignment.id} have changed, but its filing {status}" }
   }
 
   last.is_rejected() and (has_changed or refile.has(consignment.id))
+}
+
+// The filing may have been made with or without --merge, and the record doesn't say which.
+fn is_unchanged(rows: [Line], filed: [Line]) -> Bool {
+  are_same_lines(rows, filed)
+    or (merge_rows(rows) is some(merged) and are_same_lines(merged, filed))
 }
 
 fn are_same_lines(first: [Line], second: [Line]) -> Bool { first.sorted() == second.sorted() }

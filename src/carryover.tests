@@ -1,4 +1,4 @@
-import ./cargo { Quantity }
+import ./cargo { PositiveQuantity, Quantity }
 import ./customs { Answer }
 import ./history { Entry, Filed }
 import ./ledger { TooSmall }
@@ -77,6 +77,44 @@ test "the order of rows is no change, but any field is, and so is a row that's r
   ] {
     expect not are_same_lines([tea], [changed])
   }
+}
+
+fn tea_rows(quantities: [PositiveQuantity]) -> List<Line> {
+  quantities.map(quantity => line_of("TEA", quantity, 0))
+}
+
+test "rows are unchanged if they're the filed lines, either as they stand or merged" {
+  rice: List<Line> = [line_of("RICE", 1)]
+  rows = tea_rows([1]) + rice + tea_rows([4])
+  expect is_unchanged(rows, rice + tea_rows([4, 1]))
+  expect is_unchanged(rows, rice + tea_rows([5]))
+  expect not is_unchanged(rows, rice + tea_rows([6]))
+}
+
+test "the filed lines are never merged for the comparison, and nor are just some of the rows" {
+  expect not is_unchanged(tea_rows([5]), tea_rows([1, 4]))
+  expect not is_unchanged(tea_rows([2, 3]), tea_rows([1, 4]))
+  expect not is_unchanged(tea_rows([1, 2, 2]), tea_rows([1, 4]))
+}
+
+test "rows that are too large to merge are compared as they stand" {
+  most = Int.max_value()
+  expect is_unchanged(tea_rows([most, 1]), tea_rows([1, most]))
+  expect not is_unchanged(tea_rows([most, 1]), tea_rows([most]))
+}
+
+test "a row that comes to need a license changes a merged filing that had none" {
+  free = Line { ..line_of("TEA", 1, 0), needs_license: false }
+  filed = [Line { ..free, quantity: 2 }]
+  expect is_unchanged([free, free], filed)
+  expect not is_unchanged([free, Line { ..free, needs_license: true }], filed)
+}
+
+test "a consignment that was filed merged isn't due, whatever the answer was" {
+  answer = each(some(Answer.accepted), some(:queried("")), some(:rejected("")), none)
+  rows: List<Line> = [line_of("CHEESE", 2, 30), line_of("CHEESE", 3, 70)]
+  entries = [filed_entry("A", 5), settled_entry("A", answer)]
+  expect due_ids(entries, [Consignment { id: "A", lines: rows }]).is_empty()
 }
 
 test "a saved line whose parts don't add up is refused" {
