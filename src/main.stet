@@ -15,6 +15,7 @@ import ./dispatch { Jobs, Pace }
 import ./history { History }
 import ./input
 import ./ledger { Ledger }
+import ./merging { merge_manifest }
 import ./record { Record }
 import ./report
 import ./simulator { Simulator }
@@ -34,6 +35,7 @@ data Options {
   manifest: cli.File,       // CSV: consignment, product, origin, quantity, value, needs_license
   licenses: cli.File,       // CSV: license, products, origins, quantity, expires
   date: Date?,              // the date of filing, if it isn't today
+  merge: Bool,              // file a consignment's rows of the same product and origin as one line
   jobs: Jobs = 8,           // how many filings to wait for at once
   timeout: Wait = 30s,      // how long to wait for each answer
   deadline: Wait?,          // stop and report after this long
@@ -51,7 +53,7 @@ Options is cli.Cli {
   manifest as "MANIFEST", licenses as "LICENSES", jobs as "-j --jobs", refile as "--refile ID"
 }
 
-// `carryover` and `record` are none without --record.
+// `consignments` have the lines to file. `carryover` and `record` are none without --record.
 data Setup {
   consignments: List<Consignment>,
   ledger: Ledger,
@@ -61,7 +63,8 @@ data Setup {
 }
 
 fn Setup.load(options: Options) -> Setup {
-  consignments = parse_file(options.manifest, input.read_manifest)
+  manifest = parse_file(options.manifest, input.read_manifest)
+  consignments = if options.merge { merge_manifest(manifest) } else { manifest }
   licenses = parse_file(options.licenses, input.read_licenses)
   simulator = if options.answers is some(file) {
     parse_file(file, text => input.read_answers(text, consignments))
@@ -90,7 +93,7 @@ fn Setup.load(options: Options) -> Setup {
   var (book, history) = record.open(path)
   settled = apply_decisions(edit history, decisions)
   ledger = opening_ledger(history, licenses, today)
-  carryover = Carryover(history, consignments, refile)
+  carryover = Carryover(history, manifest, refile)
 
   // Nothing is written until all the checks have passed.
   book.begin()

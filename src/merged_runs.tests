@@ -1,0 +1,242 @@
+// Runs with and without --merge, with the exact report of each. The owner gave most of these cases.
+import server/scenarios { CommandResult, read_file, run_command, write_file }
+import ./main
+
+const licenses = """
+  license,products,origins,quantity,expires
+  DAIRY-JUN,0406.90;0405.10,CH;NZ,600,2027-06-30
+  DAIRY-MAR,0406.90,CH;NZ,400,2027-03-31
+
+  """
+
+// `answers` are rows, without their header.
+fn run(manifest: Str, options: Str, answers: Str = "") -> CommandResult {
+  write_file("manifest", manifest)
+  write_file("licenses", licenses)
+  write_file("answers", "consignment,answer,delay_ms,note\n{answers}")
+  run_command("manifest licenses --answers answers -j 1 {options}")
+}
+
+const scattered = """
+  consignment,product,origin,quantity,value,needs_license
+  BL-1,0406.90,NZ,100,1000.10,yes
+  BL-1,0902.30,IN,30,240.00,no
+  BL-2,0406.90,NZ,20,200.00,yes
+  BL-1,0406.90,CH,40,500.00,yes
+  bl-1,0406.90, nz ,50,499.95,yes
+  BL-1,0902.30,IN,30,240.00,no
+  BL-1,0405.10,NZ,10,62.00,yes
+
+  """
+
+const merged_report = """
+  Cleared 2 of 2 consignments on 2027-03-01.
+
+  Cleared  Line  Product  Origin  Quantity    Value  License
+  BL-1        1  0406.90  NZ           150  1500.05  DAIRY-MAR
+  BL-1        2  0902.30  IN            60   480.00  -
+  BL-1        3  0406.90  CH            40   500.00  DAIRY-MAR
+  BL-1        4  0405.10  NZ            10    62.00  DAIRY-JUN
+  BL-2        1  0406.90  NZ            20   200.00  DAIRY-MAR
+
+  License    Quantity  Accepted  Unanswered  Remaining  Expires
+  DAIRY-JUN       600        10           0        590  2027-06-30
+  DAIRY-MAR       400       210           0        190  2027-03-31
+
+  """
+
+const unmerged_report = """
+  Cleared 2 of 2 consignments on 2027-03-01.
+
+  Cleared  Line  Product  Origin  Quantity    Value  License
+  BL-1        1  0406.90  NZ           100  1000.10  DAIRY-MAR
+  BL-1        2  0902.30  IN            30   240.00  -
+  BL-1        3  0406.90  CH            40   500.00  DAIRY-MAR
+  BL-1        4  0406.90  NZ            50   499.95  DAIRY-MAR
+  BL-1        5  0902.30  IN            30   240.00  -
+  BL-1        6  0405.10  NZ            10    62.00  DAIRY-JUN
+  BL-2        1  0406.90  NZ            20   200.00  DAIRY-MAR
+
+  License    Quantity  Accepted  Unanswered  Remaining  Expires
+  DAIRY-JUN       600        10           0        590  2027-06-30
+  DAIRY-MAR       400       210           0        190  2027-03-31
+
+  """
+
+test "rows of the same goods are one line with --merge, and only then" with scenarios {
+  scenarios.run(main.main, autostart: false, () => {
+    expect run(scattered, "--date 2027-03-01 --merge")
+      == CommandResult { exit_code: 0, stdout: merged_report }
+    expect run(scattered, "--date 2027-03-01")
+      == CommandResult { exit_code: 0, stdout: unmerged_report }
+  })
+}
+
+const plentiful = """
+  consignment,product,origin,quantity,value,needs_license
+  BL-1,0406.90,NZ,300,4000.00,yes
+  BL-1,0406.90,NZ,300,1000.00,yes
+  BL-2,0902.30,IN,5,40.00,no
+  BL-2,0902.30,IN,5,40.00,no
+  BL-2,0406.90,CH,250,2500.00,yes
+  BL-2,0406.90,CH,250,2500.00,yes
+  BL-2,0406.90,CH,250,2500.00,yes
+
+  """
+
+const split_report = """
+  Cleared 1 of 2 consignments on 2027-03-01.
+
+  Cleared  Line  Product  Origin  Quantity    Value  License
+  BL-1        1  0406.90  NZ           400  3333.33  DAIRY-MAR
+  BL-1        1  0406.90  NZ           200  1666.67  DAIRY-JUN
+
+  Held up  Reason
+  BL-2     line 2, 750 of 0406.90 from CH: 350 short on DAIRY-MAR, DAIRY-JUN
+
+  License    Quantity  Accepted  Unanswered  Remaining  Expires
+  DAIRY-JUN       600       200           0        400  2027-06-30
+  DAIRY-MAR       400       400           0          0  2027-03-31
+
+  """
+
+test "a merged line may be split, or be short" with scenarios {
+  scenarios.run(main.main, autostart: false, () => {
+    expect run(plentiful, "--date 2027-03-01 --merge")
+      == CommandResult { exit_code: 1, stdout: split_report }
+  })
+}
+
+const too_large = """
+  consignment,product,origin,quantity,value,needs_license
+  BL-1,0902.30,IN,1,1.00,no
+  BL-2,0902.30,IN,9223372036854775807,1.00,no
+  BL-2,0902.30,IN,1,1.00,no
+
+  """
+
+test "a sum that's too large is refused with --merge, and the record is left alone" with scenarios {
+  refusal = CommandResult {
+    exit_code: 2,
+    stderr: "clear-ship: the rows of BL-2 can't be merged, as a quantity or a value would be too large\n",
+  }
+
+  scenarios.run(main.main, autostart: false, () => {
+    expect run(too_large, "--date 2027-03-01 --merge") == refusal
+    expect run(too_large, "--record book --merge") == refusal and read_file("book") is none
+
+    expect run(too_large, "--record book").exit_code == 0
+    before = read_file("book")
+    expect run(too_large, "--record book --merge") == refusal and read_file("book") == before
+    expect run(too_large, "--record book").stdout.contains("Filed 0 in this run.\n")
+  })
+}
+
+const mixed = """
+  consignment,product,origin,quantity,value,needs_license
+  BL-1,0201.30,AR,1,1.00,no
+  BL-1,0201.30,AR,500,500.00,yes
+
+  """
+
+test "goods that need a license aren't cleared by a first row that needs none" with scenarios {
+  scenarios.run(main.main, autostart: false, () => {
+    held = run(mixed, "--merge")
+    expect held.exit_code == 1
+    expect held.stdout.contains("BL-1     line 1, 501 of 0201.30 from AR: no license covers it\n")
+  })
+}
+
+// ## On one record
+
+const first_manifest = """
+  consignment,product,origin,quantity,value,needs_license
+  BL-1,0406.90,NZ,100,1000.00,yes
+  BL-1,0406.90,NZ,50,600.00,yes
+  BL-2,0406.90,CH,200,2400.00,yes
+  BL-2,0406.90,CH,100,1300.00,yes
+
+  """
+
+const later_rows = """
+  BL-3,0405.10,NZ,30,180.00,yes
+  BL-3,0405.10,NZ,20,130.00,yes
+  BL-4,0405.10,CH,7,70.00,yes
+  BL-4,0405.10,CH,8,80.00,yes
+
+  """
+
+const first_report = """
+  Cleared 1 of 2 consignments on 2027-03-01.
+  Filed 2 in this run.
+
+  Cleared  Line  Product  Origin  Quantity    Value  License
+  BL-1        1  0406.90  NZ           100  1000.00  DAIRY-MAR
+  BL-1        2  0406.90  NZ            50   600.00  DAIRY-MAR
+
+  Held up  Reason
+  BL-2     rejected (no health certificate)
+
+  License    Quantity  Accepted  Unanswered  Remaining  Expires
+  DAIRY-JUN       600         0           0        600  2027-06-30
+  DAIRY-MAR       400       150           0        250  2027-03-31
+
+  """
+
+const second_report = """
+  Cleared 2 of 4 consignments on 2027-03-02.
+  Filed 2 in this run.
+
+  Cleared  Line  Product  Origin  Quantity    Value  License
+  BL-1        1  0406.90  NZ           100  1000.00  DAIRY-MAR
+  BL-1        2  0406.90  NZ            50   600.00  DAIRY-MAR
+  BL-3        1  0405.10  NZ            50   310.00  DAIRY-JUN
+
+  Held up  Reason
+  BL-2     rejected (no health certificate)
+  BL-4     rejected (wrong value)
+
+  License    Quantity  Accepted  Unanswered  Remaining  Expires
+  DAIRY-JUN       600        50           0        550  2027-06-30
+  DAIRY-MAR       400       150           0        250  2027-03-31
+
+  """
+
+const third_report = """
+  Cleared 3 of 4 consignments on 2027-03-03.
+  Filed 1 in this run.
+
+  Cleared  Line  Product  Origin  Quantity    Value  License
+  BL-1        1  0406.90  NZ           100  1000.00  DAIRY-MAR
+  BL-1        2  0406.90  NZ            50   600.00  DAIRY-MAR
+  BL-2        1  0406.90  CH           250  3083.33  DAIRY-MAR
+  BL-2        1  0406.90  CH            50   616.67  DAIRY-JUN
+  BL-3        1  0405.10  NZ            50   310.00  DAIRY-JUN
+
+  Held up  Reason
+  BL-4     rejected (wrong value)
+
+  License    Quantity  Accepted  Unanswered  Remaining  Expires
+  DAIRY-JUN       600       100           0        500  2027-06-30
+  DAIRY-MAR       400       400           0          0  2027-03-31
+
+  """
+
+test "turning --merge on or off files nothing again, and filings are reported as they were made"
+    with scenarios {
+  manifest = first_manifest + later_rows
+  last_report = third_report.replace("03-03", "03-04").replace("Filed 1", "Filed 0")
+  scenarios.run(main.main, autostart: false, () => {
+    expect run(
+      first_manifest,
+      "--record book --date 2027-03-01",
+      "BL-2,reject,0,no health certificate",
+    ) == CommandResult { exit_code: 1, stdout: first_report }
+    expect run(manifest, "--record book --date 2027-03-02 --merge", "BL-4,reject,0,wrong value")
+      == CommandResult { exit_code: 1, stdout: second_report }
+    expect run(manifest, "--record book --date 2027-03-03 --merge --refile BL-2")
+      == CommandResult { exit_code: 1, stdout: third_report }
+    expect run(manifest, "--record book --date 2027-03-04")
+      == CommandResult { exit_code: 1, stdout: last_report }
+  })
+}
