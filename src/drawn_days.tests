@@ -7,8 +7,8 @@ import ./main
 
 type Reply = accept | query | reject | silence
 
-// Each consignment is one line of tea, at 1.00 a unit.
-data Cargo { id: Text, quantity: Int, reply: Reply, is_named: Bool }
+// Each consignment is tea, at 1.00 a unit, and `rows` has the quantity of each row.
+data Cargo { id: Text, rows: List<Int>, reply: Reply, is_named: Bool }
 data Ruling { id: Text, number: Int, accepts: Bool }
 
 // What ends the wait, if customs is silent.
@@ -21,6 +21,7 @@ data Day {
   quotas: [Int; 2],
   license_order: [Int; 2],
   ending: Ending,
+  merges: Bool,
 }
 
 fn any_day(edit rng: Rng) -> Day {
@@ -28,9 +29,14 @@ fn any_day(edit rng: Rng) -> Day {
   for at in 0..6 {
     if rng.below(3) == 0 { continue }
     quantity = 2 + at + if rng.below(12) == 0 { 1 } else { 0 }
+
+    // Half of them mostly come in two rows, in either order.
+    is_divided = at % 2 == 1 and rng.below(12) > 0
+    var rows: List<Int> = if is_divided { [1, quantity - 1] } else { [quantity] }
+    rng.shuffle(edit rows)
     cargo.push(Cargo {
       id: "C{at}",
-      quantity,
+      rows,
       reply: Reply.all[rng.below(4)],
       is_named: rng.below(2) == 0,
     })
@@ -49,6 +55,7 @@ fn any_day(edit rng: Rng) -> Day {
     quotas: [7 + rng.below(8) / 7, 13 + rng.below(8) / 7],
     license_order: if rng.below(2) == 0 { [0, 1] } else { [1, 0] },
     ending: Ending.all[rng.below(3)],
+    merges: rng.below(2) == 0,
   }
 }
 
@@ -60,11 +67,19 @@ table Status  | reason: Str              | is_open: Bool {
   interrupted | "interrupted, so ask customs whether it arrived" | true
 }
 
-data Filing { id: Text, number: Int, drawn: [Int; 2], status: Status }
+// `lines` has what each line drew on L0 and L1.
+data Filing { id: Text, number: Int, lines: List<[Int; 2]>, status: Status }
+
+fn Filing.drawn(self, at: Int) -> Int { @lines.sum(line => line[at]) }
+
+fn Filing.matches(self, cargo: Cargo) -> Bool {
+  filed = @lines.map(line => line.sum()).sorted()
+  filed == cargo.rows.sorted() or filed == [cargo.rows.sum()]
+}
 
 fn Filing.row(self) -> Text {
   prefix = if @number > 1 { "filing {@number}: " } else { "" }
-  held = [0, 1].filter(at => @drawn[at] > 0).map(at => "{@drawn[at]} of L{at}").join(", ")
+  held = [0, 1].filter(at => @drawn(at) > 0).map(at => "{@drawn(at)} of L{at}").join(", ")
   "{@id} {prefix}{@status.reason}" + if @status.is_open { "; holds {held}" } else { "" }
 }
 
@@ -73,14 +88,32 @@ data Model { filings: List<Filing> = [] }
 fn Model.last(self, id: Str) -> Filing? { @filings.last_where(filing => filing.id == id) }
 
 fn Model.accepted(self, at: Int) -> Int {
-  @filings.filter(filing => filing.status is :accepted).sum(filing => filing.drawn[at])
+  @filings.filter(filing => filing.status is :accepted).sum(filing => filing.drawn(at))
 }
 
 fn Model.open(self, at: Int) -> Int {
-  @filings.filter(filing => filing.status.is_open).sum(filing => filing.drawn[at])
+  @filings.filter(filing => filing.status.is_open).sum(filing => filing.drawn(at))
 }
 
 fn Model.free(self, day: Day, at: Int) -> Int { day.quotas[at] - @accepted(at) - @open(at) }
+
+// The quantity of each line that the consignment would be filed with on that day.
+fn Cargo.lines(self, day: Day) -> List<Int> {
+  if day.merges { [@rows.sum()] } else { @rows }
+}
+
+// Returns what each line can draw, once the ones before it have.
+fn Model.draw(self, day: Day, cargo: Cargo) -> List<[Int; 2]> {
+  var free = [@free(day, 0), @free(day, 1)], lines = List<[Int; 2]>()
+  for quantity in cargo.lines(day) {
+    early = min(quantity, free[0])
+    late = min(quantity - early, free[1])
+    free = [free[0] - early, free[1] - late]
+    lines.push([early, late])
+  }
+
+  lines
+}
 
 // Returns the model with the day's rulings, or none if the day is refused.
 fn Model.begin(self, day: Day) -> Model? {
@@ -99,7 +132,7 @@ fn Model.begin(self, day: Day) -> Model? {
   if next.free(day, 0) < 0 or next.free(day, 1) < 0 { return none }
   for cargo in day.cargo {
     last = next.last(cargo.id) else continue
-    if last.status is not :rejected and last.drawn.sum() != cargo.quantity { return none }
+    if last.status is not :rejected and not last.matches(cargo) { return none }
   }
 
   next
@@ -112,11 +145,10 @@ fn Model.run(edit self, day: Day) -> List<Text>? {
   for cargo in day.cargo {
     if @last(cargo.id) is some(last) {
       if last.status is not :rejected { continue }
-      if last.drawn.sum() == cargo.quantity and not cargo.is_named { continue }
+      if last.matches(cargo) and not cargo.is_named { continue }
     }
 
-    early = min(cargo.quantity, @free(day, 0))
-    if cargo.quantity - early > @free(day, 1) {
+    if cargo.rows.sum() > @free(day, 0) + @free(day, 1) {
       short.push(cargo.id)
       continue
     }
@@ -129,7 +161,7 @@ fn Model.run(edit self, day: Day) -> List<Text>? {
     }
 
     number = 1 + @filings.count(filing => filing.id == cargo.id)
-    @filings.push(Filing { id: cargo.id, number, drawn: [early, cargo.quantity - early], status })
+    @filings.push(Filing { id: cargo.id, number, lines: @draw(day, cargo), status })
     if status is :interrupted { return none }
   }
 
@@ -145,18 +177,23 @@ fn Model.report(self, day: Day, filed: Int, short: [Text]) -> List<Text> {
   for cargo in day.cargo {
     if not short.has(cargo.id) and @last(cargo.id) is some(last) {
       if last.status is not :accepted { held_up.push(last.row()) }
-      for at, drawn in last.drawn {
-        if last.status is :accepted and drawn > 0 {
-          cleared.push("{cargo.id} 1 TEA IN {drawn} {drawn}.00 L{at}")
+      for index, line in last.lines {
+        for at, drawn in line {
+          if last.status is :accepted and drawn > 0 {
+            cleared.push("{cargo.id} {index + 1} TEA IN {drawn} {drawn}.00 L{at}")
+          }
         }
       }
     } else {
-      missing = cargo.quantity - @free(day, 0) - @free(day, 1)
       held = @open(0) + @open(1)
       note = if held > 0 { "; unanswered filings hold {held}" } else { "" }
-      held_up.push(
-        "{cargo.id} line 1, {cargo.quantity} of TEA from IN: {missing} short on L0, L1{note}"
-      )
+      for index, quantity in cargo.lines(day) {
+        missing = quantity - @draw(day, cargo)[index].sum()
+        if missing == 0 { continue }
+        held_up.push(
+          "{cargo.id} line {index + 1}, {quantity} of TEA from IN: {missing} short on L0, L1{note}"
+        )
+      }
     }
   }
 
@@ -190,7 +227,7 @@ fn write_rows(path: Str, header: Str, rows: [Text]) {
 
 // Writes the day's files, and returns its command.
 fn Day.prepare(self) -> Text {
-  lines = @cargo.map(cargo => "{cargo.id},TEA,IN,{cargo.quantity},{cargo.quantity},yes")
+  lines = @cargo.flat_map(cargo => cargo.rows.map(row => "{cargo.id},TEA,IN,{row},{row},yes"))
   write_rows("manifest", "consignment,product,origin,quantity,value,needs_license", lines)
 
   licenses = @license_order.map(at => "L{at},TEA,IN,{@quotas[at]},{2030 + at}-01-01")
@@ -213,7 +250,8 @@ fn Day.prepare(self) -> Text {
 
   timeout = if @ending is :timeout { 1s } else { 1h }
   named = @cargo.filter(cargo => cargo.is_named).map(cargo => " --refile {cargo.id}").join("")
-  "manifest licenses --answers answers --record book --decisions decisions -j 1 --timeout {timeout}{named}"
+  merge = if @merges { " --merge" } else { "" }
+  "manifest licenses --answers answers --record book --decisions decisions -j 1 --timeout {timeout}{named}{merge}"
 }
 
 fn check_day(edit model: Model, day: Day) {
@@ -234,7 +272,7 @@ fn check_day(edit model: Model, day: Day) {
   }
 }
 
-test "every day's report is the model's, through rulings, refiling, kills and power cuts" (
+test "every day's report is the model's, through rulings, refiling, merging, kills and power cuts" (
   seed: Int,
 ) with scenarios {
   sim.set_max_delay(0ms)
