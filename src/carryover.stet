@@ -79,6 +79,20 @@ pub fn Carryover.new(
     }
   }
 
+  // Unless it's named, none is filed again whose rows are what was filed, merged or not.
+  claim if succeeds {
+    every id in result.due {
+      if result.history.latest.get(id) is some(last) and not refile.has(id) {
+        filed = last.lines.map(saved => saved.line)
+        any consignment in manifest {
+          consignment.id == id
+            and consignment.lines != filed
+            and merge_rows(consignment.lines) != filed
+        }
+      }
+    }
+  }
+
   var due = Set<Text>()
   for consignment in manifest {
     if is_due(consignment, history, refile) { due.add(consignment.id) }
