@@ -23,3 +23,33 @@ These were all seen, and the spec doesn't settle them. The owner has since decid
 8. Two unusual shapes of ship are slow, since the work grows with the square of their size.
    - Each rejection looks again at every license of every waiting consignment. With 25,000 consignments and 200 licenses for each of 5 products, that took 25 s of computing if a tenth were rejected, and 75 s if half were. With 10 licenses for each product it took 1 s and 2 s.
    - One consignment whose lines have to make room for each other took 1 s with 10,000 lines, and 15 s with 40,000. A deadline or a signal has to wait for that to end.
+
+## 2027-01-08, a second review, of the record and merging
+
+### What was tried
+- 6,000 random runs, ten days to a record, against a new model. They had 1 to 8 jobs, `--merge` on and off, rows that were shuffled, divided or changed, decisions, refiling and expiring licenses. It checked who is filed or refused, the lines, the parts' sums, the balances and the report's tables, and found no difference.
+- 200 runs of a busy ship on a record, with a deadline or with SIGKILL, Ctrl-C, SIGTERM or SIGHUP at a random moment. The record always opened, nothing was filed twice, and each report counted what the record had gained.
+- Records reached by a link, a pipe or a folder; moved, replaced, emptied or full during a run; joined together; and made by 20 runs at once. Also a closed or full output.
+- The largest quantities and values, merged, split and read back from the record, and odd characters in ids and notes.
+- Size: 25,000 consignments on a record with 1 to 25,000 jobs (5 s at most), a twelfth such ship on one record (1 s), 25,000 licenses (9 s), and one consignment of 100,000 rows (under 2 s).
+
+### The bug
+**Two records joined into one file are accepted, and the second is erased without a word.** It takes a broker who joins the files by hand, and README.md does say not to edit a record. But it also says that a damaged one is refused.
+
+Take the license `L,P,IN,100,2027-12-31`, an answers file with no rows, and `--date 2027-03-01`.
+1. Clear the manifest `A,P,IN,30,1,yes` with `--record b`, and `B,P,IN,60,1,yes` with `--record c`.
+2. To have both ships on one record, run `cat c >> b`.
+3. Run the manifest `C,P,IN,70,1,yes` with `--record b`.
+
+The right answer is exit 2, with nothing filed and b as it was, since a file that isn't a record, or is a damaged one, is refused. Counting both ships, and finding C 60 short, would be safe too.
+
+The program exits with 0, clears C, shows 100 of L as accepted, and removes B's filing from b. Customs has now accepted 160 on a license for 100. With B's manifest in step 3, it files B a second time.
+
+### For the owner to decide
+These were all seen, and look deliberate.
+1. Merged rows that disagree on `needs_license` can hold up a consignment. Take 40 that say `no` and 70 of the same goods that say `yes`, with a license for 100. They clear without `--merge`, and are "10 short" with it. The ticket would keep the first row's `no`, and file all 110 with no license. This is the open question in NOTES.md.
+2. Dividing a row is no change, even for a broker who never uses `--merge`. If customs rejects one row of 60 with "declare each container", and the broker makes it two of 30, it isn't filed again. Nor is it if one of the new rows says `no`. The report only repeats the old rejection, and doesn't suggest `--refile`.
+3. Nothing says that a record is new. If the file has been moved, or its name is mistyped, the whole ship is filed again from full licenses. An older copy that's put back is also taken at its word.
+4. If the record fails during a run, answers that came after that are only in that run's report. The next run calls those filings interrupted, and the broker has to settle them in `--decisions`.
+5. A license is only known by its id. If an id is used again for other goods, the old filings still count against it.
+6. With `--merge`, a row that's pasted twice no longer shows as a second line. It just makes the merged line larger.
