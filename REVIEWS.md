@@ -53,3 +53,26 @@ These were all seen, and look deliberate.
 4. If the record fails during a run, answers that came after that are only in that run's report. The next run calls those filings interrupted, and the broker has to settle them in `--decisions`.
 5. A license is only known by its id. If an id is used again for other goods, the old filings still count against it.
 6. With `--merge`, a row that's pasted twice no longer shows as a second line. It just makes the merged line larger.
+
+## 2027-01-09, a third review, of what the first two left
+
+### What was tried
+- Files as people and spreadsheets write them: ditto and inch marks, thousands separators, other ways to write a number, extra and repeated columns, other encodings, invisible characters, one manifest inside another, and files cut short.
+- Options that are repeated or extreme, closed standard streams, and the report sent to the record or piped into another run.
+- 967 runs of the built program on a new or a used record, each with an error, SIGKILL, SIGTERM or Ctrl-C at one chosen call to the file system. The next run always worked, nothing was filed twice, and a refused run left the record as it was. Slow syncs cost no answer its `--timeout`.
+- Jobs: one rejection that frees 50 consignments, 100 rejections at the same moment, one answer that never comes, and 25,000 filings at once with a short timeout. Each took the time that it should, and no answer that came in time was lost.
+- 200 lines split among up to 3,000 licenses with tied dates, and read back with the licenses shuffled. The order and the odd cents were those of a new model.
+- Size: 25,000 decisions with as many `--refile` options, licenses for 25,000 products, and a consignment of a million lines read back from the record. Each took under 2 s.
+
+### Bugs
+No new bug was found. **The second review's bug is still there:** its steps still give exit 0, and erase B's filing.
+
+### For the owner to decide
+These were all seen, and the spec doesn't settle them. None gives a warning.
+1. Two lone quotes hide the rows between them. Give a manifest a last column, `description`, and four consignments, A to D. Put a ditto mark (`"`) there for B and for C. The run says "Cleared 3 of 3" and exits with 0, and C is neither filed nor mentioned. Ditto marks in the notes of `--decisions` lose a decision in the same way. Such a file is valid CSV, with a cell of two lines, so refusing it would also refuse real descriptions that have several lines.
+2. Of an option that's given twice, only the last counts. With the second review's two records, `--record c --record b` ignores c and clears C, so customs has accepted 160 on a license for 100. With `--decisions monday --decisions tuesday`, Monday's filings stay open.
+3. An invisible character makes a new id. If A was accepted, and the next manifest has A with a left-to-right mark (U+200E) after it, as pasted text can, then it's filed again, and the report shows it as plain A. A license that's listed again with a zero-width space after its id is drawn on twice.
+4. A manifest that's cut short at the end of a row is filed as it stands. If that left out a row of a consignment that's then accepted, every run of the full manifest on that record is refused, and no decision can undo it. The way on is to take that row out, or give it another id.
+5. A value of `1.200` is filed as 1.20, though README.md allows only two decimal places, and a European carrier means 1,200 by it. `1.005`, and a quantity of `1.000`, are refused.
+6. `--deadline` only starts once the files have been read. With a manifest that came through a pipe after 3 s, a run with `--deadline 1s` still filed it, and ended after 3.5 s.
+7. The first review's slow rejections can also happen with few licenses, if `--jobs` is very large. Take 12,500 filings on 10 licenses, which are rejected over 3 s, and then 12,500 consignments that each need those licenses and also have a line that none covers. That took about 50 s of computing with 25,000 jobs, and 3 s with 500. More ordinary ships of that size took 9 to 15 s, and 1 s. A deadline still stops it on time.
