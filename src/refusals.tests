@@ -1,0 +1,44 @@
+// Mistakes in what a run is given, which have to refuse it. The owner gave the first case of each.
+import server/scenarios { CommandResult, read_file, run_command, write_file }
+import ./main
+
+const manifest_header = "consignment,product,origin,quantity,value,needs_license"
+const licenses_header = "license,products,origins,quantity,expires"
+const answers_header = "consignment,answer,delay_ms,note"
+const command = "manifest.csv licenses.csv --answers answers.csv --date 2027-03-01 -j 1"
+
+// Starts with a license L for 100, and a customs that accepts everything.
+fn with_license(scene: fn()) {
+  scenarios.run(main.main, autostart: false, () => {
+    write_file("licenses.csv", "{licenses_header}\nL,P,IN,100,2027-12-31\n")
+    write_file("answers.csv", "{answers_header}\n")
+    scene()
+  })
+}
+
+fn write_manifest(rows: Str) { write_file("manifest.csv", "{manifest_header}\n{rows}\n") }
+
+// Clears the rows on a record, and returns what it then holds.
+fn clear(rows: Str, record: Str) -> Text {
+  write_manifest(rows)
+  expect run_command("{command} --record {record}").exit_code == 0
+  read_file(record) else panic("the run made a record")
+}
+
+// The run is on the record `book`, which has to stay as it is, or stay missing.
+fn check_refused(message: Str, options: Str = "") {
+  before = read_file("book")
+  expect run_command("{command} --record book {options}")
+    == CommandResult { exit_code: 2, stderr: "clear-ship: {message}\n" }
+  expect read_file("book") == before
+}
+
+// ## Joined records
+
+test "a record that has another one joined on is refused" with scenarios {
+  with_license(() => {
+    write_file("book", clear("A,P,IN,30,1.00,yes", "b") + clear("B,P,IN,60,1.00,yes", "c"))
+    write_manifest("C,P,IN,70,1.00,yes")
+    check_refused(`"book": another record has been joined to it`)
+  })
+}
