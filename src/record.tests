@@ -57,6 +57,44 @@ test "a change to any byte is noticed, and so is a cut at any byte" {
   }
 }
 
+type NotePiece = signature | header | line_feed | carriage_return | quote | brace | whole_record
+type NotePieces = List<NotePiece> where it.size <= 3
+
+test "a write that's cut off anywhere still opens, unless a record is joined on after it" (
+  pieces: NotePieces,
+  is_other_empty: Bool,
+) {
+  append(if is_other_empty { [] } else { [filed_entry("B", 6)] })
+  other = io.read_text("book")
+  note = pieces
+    .map(piece => match piece {
+      :signature => signature
+      :header => other.lines()[0]
+      :line_feed => "\n"
+      :carriage_return => "\r"
+      :quote => "\""
+      :brace => "}"
+      :whole_record => other
+    })
+    .join("")
+
+  io.remove("book")
+  append([filed_entry("A", 5), settled_entry("A", :queried(note))])
+  saved = io.read("book")
+  append([settled_entry("A", :queried(note)), settled_entry("A", :rejected(note))])
+  unfinished = io.read("book")[saved.size..]
+  for at in 0..=unfinished.size {
+    left = saved + unfinished[..at]
+    Fs.write_file("book", left)
+    expect open("book").1.latest["A"].answer == :queried(note)
+
+    for joined in [other, other.replace("\n", "\r\n"), other + `{"filed":`] {
+      Fs.write_file("book", concat([left, joined]))
+      expect problem() is not none
+    }
+  }
+}
+
 test "entries that contradict each other are damage" {
   append([filed_entry("A", 5), filed_entry("A", 5)])
   expect problem() == :damaged
@@ -132,4 +170,14 @@ test "nothing is added once the record has been removed, replaced or emptied" {
   }
 
   expect record.add([filed_entry("A", 5)]) fails io.Error { reason: :changed, .. }
+}
+
+test "a start that fails doesn't cut off a record that has been joined on meanwhile" {
+  append([filed_entry("A", 5)])
+  other = io.read("book")
+  (record, _) = open("book")
+  Fs.write_file("book", other + other)
+  Fs.failing_changes = [each(0..6)]
+  expect record.begin() fails io.Error { .. }
+  expect io.read("book") == other + other
 }

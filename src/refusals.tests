@@ -1,4 +1,5 @@
 // Mistakes in what a run is given, which have to refuse it. The owner gave the first case of each.
+import sim
 import server/scenarios { CommandResult, read_file, run_command, write_file }
 import ./main
 
@@ -40,5 +41,43 @@ test "a record that has another one joined on is refused" with scenarios {
     write_file("book", clear("A,P,IN,30,1.00,yes", "b") + clear("B,P,IN,60,1.00,yes", "c"))
     write_manifest("C,P,IN,70,1.00,yes")
     check_refused(`"book": another record has been joined to it`)
+  })
+}
+
+// `cat` doesn't wait for the lock, so it can come before any of a run's file operations.
+test "a record that's joined on during a run isn't erased, or counted as its own" with scenarios {
+  with_license(() => {
+    ours = clear("A,P,IN,30,1.00,yes", "b")
+    other = clear("B,P,IN,60,1.00,yes", "c")
+    write_manifest("C,P,IN,70,1.00,yes")
+    var erased_at = List<Int>(), operation = 0
+    loop {
+      operation += 1
+      write_file("book", ours)
+      (run, join) = sim.pause_at_file_operation(
+        operation,
+        1m,
+        () => run_command("{command} --record book"),
+        _ => write_file("book", ((read_file("book") else "").bytes) + other),
+      )
+
+      if join is none { break }
+      book = read_file("book") else ""
+      if not book.contains(other) {
+        erased_at.push(operation)
+        continue
+      }
+
+      check_refused(`"book": another record has been joined to it`)
+
+      // Once it's taken off again, the record has just what the run said that it filed.
+      write_file("book", book.cut_text(other).0)
+      filed_again = if run.stdout.contains("Filed 1 ") { 0 } else { 1 }
+      expect run_command("{command} --record book").stdout.contains("Filed {filed_again} ")
+    }
+
+    // A starting run looks, tries a write, looks again and cuts that off. No call can look and
+    // change at once, so those two are beyond help.
+    expect operation > 30 and erased_at.size == 2
   })
 }
