@@ -17,6 +17,7 @@
 11. A run that's refused files nothing, and leaves the record as it was. If the disk fails a write and won't let it be taken back, the message says so.
 12. Merging never changes a consignment's total quantity or value of any product from any origin.
 13. Turning `--merge` on or off never by itself files a consignment again.
+14. No run erases a record that was joined to its own. README.md gives the two cases that can't be noticed.
 
 ## Other rules
 - After a signal the program waits until its report has been read, and then ends by that signal. Only a second Ctrl-C ends it sooner, and that loses the report.
@@ -41,4 +42,5 @@
 - A decision that repeats a rejection keeps the first note.
 - A seed gives a consignment the same answer in every run on the same manifest, even if it's filed again.
 - An empty file isn't a record, and one that has been cut short is damaged. A run that's refused for its other files or options doesn't create a missing record.
+- If a record is joined on during a run, that run's next write fails, and it ends as if the record couldn't be written.
 - If the record can't be written during a run, the answers to filings that were already sent are still waited for and reported. The next run shows those filings as interrupted.

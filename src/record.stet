@@ -4,7 +4,11 @@
 // on the disk. So whatever lies beyond that size is a write that never finished and was never acted
 // on, while anything that's wrong or missing within it is damage. This relies on the disk to write
 // its first 512 bytes whole or not at all.
+//
+// The exception is another record that someone has joined on, which mustn't be erased. That can
+// happen during a run too, since `cat` doesn't wait for the lock.
 import crc
+import file_details
 import io
 import json
 import ./history { Entry, History }
@@ -29,6 +33,7 @@ fn Header.end(self) -> Size { header_size + @size }
 pub table Problem | message: Str {
   not_a_record    | "it isn't a record of filings"
   damaged         | "the record is damaged"
+  joined          | "another record has been joined to it"
   in_use          | "another run is using the record"
 }
 
@@ -56,6 +61,21 @@ fn parse(contents: [u8]) -> (Header, History)? {
   (header, history)
 }
 
+// Says whether a line beyond the entries ends with a header. It needn't begin with it, since a
+// killed run may have left half a line. A note can't pass for one, as JSON escapes its line breaks.
+fn has_joined_record(file: io.File, header: Header) -> Bool {
+  var rest = List<u8>()
+  while file.read_more(header.end() + rest.size, edit rest) {}
+
+  last_break = rest.find_last('\n') else return false
+  rest[..last_break].split('\n').any(line => ends_with_header(line.trim_end()))
+}
+
+fn ends_with_header(line: [u8]) -> Bool {
+  numbers = line.last_items(header_size - 1).strip_prefix(signature) else return false
+  numbers.all(byte => byte.is_digit() or byte == ' ')
+}
+
 // The record appears whole or not at all. If another run has just made one, that stays.
 pub fn create(path: Path) {
   io.save_new(path, Header {}.text()) catch io.Error { reason: :exists, .. } {}
@@ -77,6 +97,8 @@ pub fn open(path: Path) -> (Record, History) {
 
   (header, history) = parse(file.read_all())
     else fail Unusable { path: file.name, problem: :damaged }
+  if has_joined_record(file, header) { fail Unusable { path: file.name, problem: :joined } }
+
   (Record { path, file, header }, history)
 }
 
@@ -87,6 +109,7 @@ pub fn Record.begin(self) {
 
   // After a failed sync, the header on the disk may still count what's about to be cut off.
   write_header(@file, @header)
+  if has_joined_record(@file, @header) { fail @file.error(:changed) }
   {
     @file.write_at(@header.end(), "\n")
     cut_back(@file, @header)
@@ -101,6 +124,7 @@ fn write_header(file: io.File, header: Header) {
 }
 
 fn cut_back(file: io.File, header: Header) {
+  if has_joined_record(file, header) { fail file.error(:changed) }
   file.resize(header.end())
   file.sync()
 }
@@ -116,7 +140,9 @@ pub fn Record.add(edit self, entries: [Entry]) {
   @check_unchanged()
   header = @header.after(lines)
   {
-    @file.write_at(@header.end(), lines)
+    // Unlike a write at an offset, this can't land on something that has just been joined on.
+    file_details.append(@path, lines, 0o666)
+    if @file.size() != header.end() { fail @file.error(:changed) }
     @file.sync()
     write_header(@file, header)
   } catch e {

@@ -90,7 +90,7 @@ test "a write that's cut off anywhere still opens, unless a record is joined on 
 
     for joined in [other, other.replace("\n", "\r\n"), other + `{"filed":`] {
       Fs.write_file("book", concat([left, joined]))
-      expect problem() is not none
+      expect problem() == :joined
     }
   }
 }
