@@ -81,3 +81,39 @@ test "a record that's joined on during a run isn't erased, or counted as its own
     expect operation > 30 and erased_at.size == 2
   })
 }
+
+// ## Hidden rows
+
+const hides_a_row =
+  "a cell has a line break and enough commas to hide a row, so look for a stray quote or ditto mark"
+
+test "ditto marks that hide a consignment are refused" with scenarios {
+  with_license(() => {
+    write_file(
+      "manifest.csv",
+      """
+        {manifest_header},description
+        A,P,IN,10,1.00,yes,tea
+        B,P,IN,10,1.00,yes,"
+        C,P,IN,10,1.00,yes,"
+        D,P,IN,10,1.00,yes,rice
+
+        """,
+    )
+    check_refused("\"manifest.csv\": {hides_a_row}, on line 3")
+  })
+}
+
+test "so are those that hide a license, an answer or a decision" with scenarios {
+  (file, text) = each(
+    ("licenses.csv", "{licenses_header},holder\nL,P,IN,100,2027-12-31,\"\nM,P,IN,1,2027-12-31,\""),
+    ("answers.csv", "{answers_header}\nA,query,0,\"\nB,reject,0,\""),
+    ("decisions.csv", "consignment,filing,answer,note\nA,1,accept,\"\nB,1,accept,\""),
+  )
+  with_license(() => {
+    _ = clear("A,P,IN,30,1.00,yes\nB,P,IN,60,1.00,yes", "book")
+    write_file("decisions.csv", "consignment,filing,answer,note\n")
+    write_file(file, text)
+    check_refused("\"{file}\": {hides_a_row}, on line 2", "--decisions decisions.csv")
+  })
+}
