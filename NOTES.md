@@ -18,6 +18,7 @@
 12. Merging never changes a consignment's total quantity or value of any product from any origin.
 13. Turning `--merge` on or off never by itself files a consignment again.
 14. No run erases a record that was joined to its own. README.md gives the two cases that can't be noticed.
+15. A run never goes ahead with a whole row hidden inside a cell.
 
 ## Other rules
 - After a signal the program waits until its report has been read, and then ends by that signal. Only a second Ctrl-C ends it sooner, and that loses the report.
@@ -35,6 +36,7 @@
 - Manifest rows with the same id are one consignment, wherever they stand. The report numbers lines within their consignment.
 - With `--merge`, a sum that's too large for a row refuses the run, even if that consignment isn't due to be filed. Without it, such rows are only compared with the record as they stand.
 - The record has the lines that were filed, and not the rows behind them. So rows that add up to a merged filing are no change, however they're divided, but one row that replaces several filed lines is a change.
+- A header's cells can't hide a row either, and a lone CR in a cell counts as a line break.
 - A license or an answer that's listed twice is refused, as is an answer for a consignment that isn't in the manifest.
 - A rejected consignment that's due to be filed again, but is short, is reported with its shortfall and no filing number. `--refile` isn't remembered for the next run.
 - A filing that the timeout, the deadline or a caught signal left unanswered stays "no answer from customs" in later runs. It's only "interrupted" if the end of its wait never reached the record.

@@ -24,9 +24,20 @@ fn code_set(codes: Str) -> Set<Text> {
   Set.of(codes.split(';').map(normalize).filter(code => not code.is_empty()))
 }
 
+// Two lone quotes, such as ditto marks, make one cell of all that's between them. That's valid CSV.
+fn check_no_hidden_row(cells: [Text], line: Size) {
+  for cell in cells {
+    if (cell.has('\n') or cell.has('\r')) and cell.count(",") >= cells.size - 1 {
+      problem = "a cell has a line break and enough commas to hide a row"
+      fail Invalid { message: "{problem}, so look for a stray quote or ditto mark, on line {line}" }
+    }
+  }
+}
+
 // Returns each row with the number of its line.
 fn read_rows<Row: csv.Csv + Owned>(text: Str) -> List<(Size, Row)> {
   var reader = csv.named_reader(text, ',')
+  check_no_hidden_row(reader.names, reader.line)
   reader.rename_columns(name => name.trim().lower_ascii())
 
   // Without this, a file with one row and no header would pass for an empty one.
@@ -38,6 +49,7 @@ fn read_rows<Row: csv.Csv + Owned>(text: Str) -> List<(Size, Row)> {
 
   var rows = List<(Size, Row)>()
   while reader.next() {
+    check_no_hidden_row(reader.row, reader.line)
     if reader.row.all(cell => cell.is_blank()) { continue }  // Spreadsheets export such rows.
     rows.push((reader.line, reader.decode<Row>(csv.RecordOptions { trim_cells: true })))
   }

@@ -103,15 +103,14 @@ fn table_text(cells: [List<Text>], line_end: Str) -> Text {
   cells.map(row => row.join(",") + line_end).join("")
 }
 
-test "wherever two ditto marks stand, no file is read with a row missing" {
+test "wherever two ditto marks stand, the file is refused" {
   columns = each(1..=4)
   line_end = each("\n", "\r\n")
   for first in columns..4 * columns {
     for second in first + 1..4 * columns {
       var cells = plain_table(columns)
       for at in [first, second] { cells[at / columns][at % columns] = "\"" }
-      rows = read_rows<NamedRow>(table_text(cells, line_end)) catch _ { continue }
-      expect rows.size == 3
+      expect read_rows<NamedRow>(table_text(cells, line_end)) fails
     }
   }
 }
