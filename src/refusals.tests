@@ -117,3 +117,77 @@ test "so are those that hide a license, an answer or a decision" with scenarios 
     check_refused("\"{file}\": {hides_a_row}, on line 2", "--decisions decisions.csv")
   })
 }
+
+// ## Invisible characters
+
+test "an accepted consignment isn't filed again with a left-to-right mark after it" with scenarios {
+  with_license(() => {
+    _ = clear("A,P,IN,30,1.00,yes", "book")
+    write_manifest("A\u{200e},P,IN,30,1.00,yes")
+    check_refused(`"manifest.csv": an id has the invisible character U+200E, on line 2`)
+  })
+}
+
+test "a license can't be listed again with a zero-width space after it" with scenarios {
+  with_license(() => {
+    write_manifest("A,P,IN,160,1.00,yes")
+    write_file(
+      "licenses.csv",
+      "{licenses_header}\nL,P,IN,100,2027-12-31\nL\u{200b},P,IN,100,2027-12-31\n",
+    )
+    message = `"licenses.csv": an id has the invisible character U+200B, on line 3`
+    check_refused(message)
+    expect run_command(command) == CommandResult { exit_code: 2, stderr: "clear-ship: {message}\n" }
+  })
+}
+
+test "the character is named in an answer, a decision and --refile too" with scenarios {
+  with_license(() => {
+    write_manifest("A,P,IN,30,1.00,yes")
+    if each(true, false) { _ = clear("A,P,IN,30,1.00,yes", "book") }
+    problem = "an id has the invisible character"
+    check_refused("--refile: {problem} U+E0041", "--refile A\u{e0041}")
+
+    write_file("decisions.csv", "consignment,filing,answer,note\nA\u{1},1,accept,\n")
+    check_refused("\"decisions.csv\": {problem} U+0001, on line 2", "--decisions decisions.csv")
+
+    write_file("answers.csv", "{answers_header}\nA\u{a0}1,accept,0,\n")
+    check_refused("\"answers.csv\": {problem} U+00A0, on line 2")
+  })
+}
+
+// An earlier version wrote this, and was killed in its last write.
+const marked_record = "clear-ship record 1 0000000000000000265 0129577262\n"
+  + "\{\"filed\":\{\"consignment\":\"A\u{200e}\",\"lines\":["
+  + `{"line":{"product":"P","origin":"IN","quantity":30,"value":300.00,"needs_license":true},`
+  + "\"parts\":[\{\"license\":\"L\u{200b}\",\"quantity\":30,\"value\":300.00}]}]}}\n"
+  + "\{\"settled\":\{\"consignment\":\"A\u{200e}\",\"answer\":\{\"queried\":\"send the invoice\"}}}\n"
+  + `{"filed":{"consignment":"C","lin`
+
+fn with_marked_record(scene: fn()) {
+  with_license(() => {
+    write_file("book", marked_record)
+    write_file("licenses.csv", "{licenses_header}\nL\u{200b},P,IN,100,2027-12-31\n")
+    scene()
+  })
+}
+
+test "ids that the record already has stay usable" with scenarios {
+  stdout = """
+    Cleared 0 of 1 consignment on 2027-03-01.
+    Filed 0 in this run.
+
+    Held up  Reason
+    C        line 1, 80 of P from IN: 10 short on L\u{200b}
+
+    License  Quantity  Accepted  Unanswered  Remaining  Expires
+    L\u{200b}             100        30           0         70  2027-12-31
+
+    """
+  with_marked_record(() => {
+    write_manifest("C,P,IN,80,800.00,yes")
+    write_file("decisions.csv", "consignment,filing,answer,note\nA\u{200e},1,accept,\n")
+    expect run_command("{command} --record book --decisions decisions.csv")
+      == CommandResult { exit_code: 1, stdout }
+  })
+}
