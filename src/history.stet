@@ -41,8 +41,13 @@ pub fn PastFiling.is_rejected(self) -> Bool { @answer is some(:rejected(_)) }
 
 pub fn PastFiling.is_open(self) -> Bool { @answer is none | some(:queried(_)) }
 
-// A consignment's earlier filings were all rejected, so only the latest is kept.
-pub type History { pub readonly latest: Map<Text, PastFiling> = Map(), filing_count: Size = 0 }
+// A consignment's earlier filings were all rejected, so only the latest is kept. `licenses` has
+// the id of each one that any filing drew on, even one of those.
+pub type History {
+  pub readonly latest: Map<Text, PastFiling> = Map(),
+  pub readonly licenses: Set<Text> = Set(),
+  filing_count: Size = 0,
+}
 
 pub fn History.new() -> History { History {} }
 
@@ -73,6 +78,12 @@ fn History.add_filing(edit self, take filed: Filed) -> Bool {
   if @latest.get(filed.consignment) is some(last) and not last.is_rejected() { return false }
 
   Filed { consignment, lines } = take filed
+  for line in lines {
+    for part in line.parts {
+      if part.license is some(id) { @licenses.add(id) }
+    }
+  }
+
   number = @next_number(consignment)
   @latest[consignment] = PastFiling { number, position: @filing_count, lines }
   @filing_count += 1

@@ -24,6 +24,15 @@ test "a consignment can't be filed again unless it was rejected" {
   expect not history.add(filed_entry("A", 5))
 }
 
+test "it knows each license that was drawn on, even by a filing that has been replaced" {
+  history = history_of([
+    filed_entry("A", 5, license: "OLD"),
+    settled_entry("A", :rejected("")),
+    filed_entry("A", 5, license: "NEW"),
+  ])
+  expect history.licenses == Set.of(["OLD", "NEW"])
+}
+
 test "only an open filing can be settled" {
   answer = each(Answer.accepted, :rejected(""))
   var history = history_of([filed_entry("A", 5), settled_entry("A", answer)])

@@ -24,6 +24,15 @@ fn code_set(codes: Str) -> Set<Text> {
   Set.of(codes.split(';').map(normalize).filter(code => not code.is_empty()))
 }
 
+// Such a character would make a new id that looks just like another.
+pub fn is_invisible(c: Char) -> Bool {
+  unicode.category(c) is :control or unicode.is_default_ignorable(c) or (c.is_space() and c != ' ')
+}
+
+pub spec fn is_visible(id: Str) -> Bool {
+  every c in id.chars { not is_invisible(c) }
+}
+
 // Two lone quotes, such as ditto marks, make one cell of all that's between them. That's valid CSV.
 fn check_no_hidden_row(cells: [Text], line: Size) {
   for cell in cells {

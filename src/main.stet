@@ -63,6 +63,21 @@ data Setup {
 }
 
 fn Setup.load(options: Options) -> Setup {
+  // No id with an invisible character is filed or drawn on, unless the record already has it.
+  claim if succeeds {
+    every consignment in result.consignments {
+      input.is_visible(consignment.id)
+        or (result.carryover is some(earlier) and earlier.history.latest.has(consignment.id))
+    }
+  }
+
+  claim if succeeds {
+    every license in result.ledger.licenses {
+      input.is_visible(license.id)
+        or (result.carryover is some(earlier) and earlier.history.licenses.has(license.id))
+    }
+  }
+
   manifest = parse_file(options.manifest, input.read_manifest)
   consignments = if options.merge { merge_manifest(manifest) } else { manifest }
   licenses = parse_file(options.licenses, input.read_licenses)
