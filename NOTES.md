@@ -19,6 +19,7 @@
 13. Turning `--merge` on or off never by itself files a consignment again.
 14. No run erases a record that was joined to its own. README.md gives the two cases that can't be noticed.
 15. A run never goes ahead with a whole row hidden inside a cell.
+16. No id with an invisible character is filed or drawn on, unless the record already has it.
 
 ## Other rules
 - After a signal the program waits until its report has been read, and then ends by that signal. Only a second Ctrl-C ends it sooner, and that loses the report.
@@ -33,6 +34,7 @@
 - A split line's value is shared by quantity. Odd cents go to the parts that rounding cost the most, and then to the earlier part.
 - Only the manifest says whether goods need a license. Goods that need none draw on none, even if one covers them, unless they're merged with a row that needs one.
 - Ids, product codes and origins match whole, ignoring ASCII case and surrounding spaces, and are printed in capitals. So 0406 doesn't cover 0406.90.
+- The record has an id if any of its filings used it, even a rejected one. A license's id doesn't excuse the same text as a consignment's, nor the other way around.
 - Manifest rows with the same id are one consignment, wherever they stand. The report numbers lines within their consignment.
 - With `--merge`, a sum that's too large for a row refuses the run, even if that consignment isn't due to be filed. Without it, such rows are only compared with the record as they stand.
 - The record has the lines that were filed, and not the rows behind them. So rows that add up to a merged filing are no change, however they're divided, but one row that replaces several filed lines is a change.

@@ -18,6 +18,8 @@ pub fn apply_decisions(edit history: History, decisions: [Decision]) -> List<Ent
     }
   }
 
+  claim identical(history.licenses, old history.licenses)
+
   var entries = List<Entry>()
   for decision in decisions {
     if not is_news(decision, history) { continue }

@@ -64,6 +64,8 @@ pub fn History.add(edit self, take entry: Entry) -> Bool {
     }
   }
 
+  claim if entry is :settled(_) { identical(@licenses, old @licenses) }
+
   match take entry {
     :filed(filed) => @add_filing(filed)
     :settled(settled) => @settle(settled)

@@ -4,6 +4,7 @@ import time { Date }
 import unicode
 import ./cargo { Consignment, License, Line, PositiveQuantity, Quantity, Value }
 import ./customs { Answer }
+import ./history { History }
 import ./simulator { Reply, Simulator }
 
 pub data Invalid { message: Text }
@@ -25,12 +26,30 @@ fn code_set(codes: Str) -> Set<Text> {
 }
 
 // Such a character would make a new id that looks just like another.
-pub fn is_invisible(c: Char) -> Bool {
+fn is_invisible(c: Char) -> Bool {
   unicode.category(c) is :control or unicode.is_default_ignorable(c) or (c.is_space() and c != ' ')
 }
 
 pub spec fn is_visible(id: Str) -> Bool {
   every c in id.chars { not is_invisible(c) }
+}
+
+// An id that the record already has is let through, so that nobody is locked out of a record.
+// `line` is none for --refile.
+fn read_id(typed: Str, line: Size?, is_recorded: fn(Str) -> Bool) -> Text {
+  claim if succeeds { is_visible(result) or is_recorded(result) }
+
+  id = normalize(typed)
+  c = id.char_list().first_where(is_invisible) else return id
+  if is_recorded(id) { return id }
+
+  problem = "an id has the invisible character U+{Int(c).hex(4).upper_ascii()}"
+  number = line else fail Invalid { message: "--refile: {problem}" }
+  fail Invalid { message: "{problem}, on line {number}" }
+}
+
+fn read_consignment_id(typed: Str, line: Size?, history: History) -> Text {
+  read_id(typed, line, id => history.latest.has(id))
 }
 
 // Two lone quotes, such as ditto marks, make one cell of all that's between them. That's valid CSV.
@@ -78,10 +97,19 @@ data ManifestRow is csv.Csv {
 }
 
 // Rows with the same id make one consignment, which stands where the first of them does.
-pub fn read_manifest(text: Str) -> List<Consignment> {
+pub fn read_manifest(text: Str, history: History = History()) -> List<Consignment> {
+  claim if succeeds {
+    every consignment in result {
+      is_visible(consignment.id) or history.latest.has(consignment.id)
+    }
+  }
+
   var lines = Map<Text, List<Line>>()
-  for (_, row) in read_rows<ManifestRow>(text) {
-    lines.get_or_insert(normalize(row.consignment), []).push(Line {
+  for (line, row) in read_rows<ManifestRow>(text) {
+    invariant every listed, _ in lines { is_visible(listed) or history.latest.has(listed) }
+
+    id = read_consignment_id(row.consignment, line, history)
+    lines.get_or_insert(id, []).push(Line {
       product: normalize(row.product),
       origin: normalize(row.origin),
       quantity: row.quantity,
@@ -101,10 +129,18 @@ data LicenseRow is csv.Csv {
   expires: Date,
 }
 
-pub fn read_licenses(text: Str) -> List<License> {
+pub fn read_licenses(text: Str, history: History = History()) -> List<License> {
+  claim if succeeds {
+    every license in result { is_visible(license.id) or history.licenses.has(license.id) }
+  }
+
   var licenses = Map<Text, License>()
   for (line, row) in read_rows<LicenseRow>(text) {
-    id = normalize(row.license)
+    invariant every _, listed in licenses {
+      is_visible(listed.id) or history.licenses.has(listed.id)
+    }
+
+    id = read_id(row.license, line, given => history.licenses.has(given))
 
     // A repeated row would let a license's quantity be drawn twice.
     if licenses.has(id) {
@@ -133,11 +169,15 @@ data AnswerRow is csv.Csv {
   note: Text,
 }
 
-pub fn read_answers(text: Str, consignments: [Consignment]) -> Simulator {
+pub fn read_answers(
+  text: Str,
+  consignments: [Consignment],
+  history: History = History(),
+) -> Simulator {
   known = Set.of(consignments.map(consignment => consignment.id))
   var replies = Map<Text, Reply>()
   for (line, row) in read_rows<AnswerRow>(text) {
-    id = normalize(row.consignment)
+    id = read_consignment_id(row.consignment, line, history)
     if not known.has(id) {
       fail Invalid { message: "{id} isn't in the manifest, on line {line}" }
     }
@@ -165,10 +205,10 @@ data DecisionRow is csv.Csv { consignment: Code, filing: Int, answer: AcceptOrRe
 // An answer that came after the run that made the filing. It's never a query.
 pub data Decision { consignment: Text, filing: Int, answer: Answer }
 
-pub fn read_decisions(text: Str) -> List<Decision> {
+pub fn read_decisions(text: Str, history: History = History()) -> List<Decision> {
   var decisions = List<Decision>(), seen = Set<(Text, Int)>()
   for (line, row) in read_rows<DecisionRow>(text) {
-    id = normalize(row.consignment)
+    id = read_consignment_id(row.consignment, line, history)
     if not seen.add((id, row.filing)) {
       fail Invalid { message: "filing {row.filing} of {id} is listed again, on line {line}" }
     }
@@ -184,9 +224,9 @@ pub fn read_decisions(text: Str) -> List<Decision> {
   decisions
 }
 
-pub fn read_refile(ids: [Text], consignments: [Consignment]) -> Set<Text> {
+pub fn read_refile(ids: [Text], consignments: [Consignment], history: History) -> Set<Text> {
   known = Set.of(consignments.map(consignment => consignment.id))
-  refile = Set.of(ids.map(id => normalize(id)))
+  refile = Set.of(ids.map(id => read_consignment_id(id, none, history)))
   for id in refile {
     if not known.has(id) {
       fail Invalid { message: "--refile names {id}, which isn't in the manifest" }

@@ -198,3 +198,11 @@ test "of all characters, just those are invisible" {
 
   expect found == listed.sorted()
 }
+
+test "an id may have letters of any kind and plain spaces, and any white space around it" {
+  text = manifest_header + "\u{a0}\tÉ 2\u{3000},TEA\u{200b},C\u{a0}H,1,1,no\n"
+  [consignment] = read_manifest(text) else panic("there's one row")
+  expect consignment.id == "É 2"
+  expect consignment.lines[0].product == "TEA\u{200b}" and consignment.lines[0].origin == "C\u{a0}H"
+  expect decisions("A,1,reject,No\u{200e}")[0].answer == :rejected("No\u{200e}")
+}

@@ -78,11 +78,19 @@ fn Setup.load(options: Options) -> Setup {
     }
   }
 
-  manifest = parse_file(options.manifest, input.read_manifest)
+  // The record says which ids are allowed, so it's opened before the files are parsed. They're read
+  // first, so that a slow pipe keeps no other run out.
+  manifest_file = InputFile.read(options.manifest)
+  licenses_file = InputFile.read(options.licenses)
+  answers_file = options.answers.map(InputFile.read)
+  decisions_file = options.decisions.map(InputFile.read)
+  var (existing, history) = open_if_exists(options.record?.path())
+
+  manifest = manifest_file.parse(text => input.read_manifest(text, history))
   consignments = if options.merge { merge_manifest(manifest) } else { manifest }
-  licenses = parse_file(options.licenses, input.read_licenses)
-  simulator = if options.answers is some(file) {
-    parse_file(file, text => input.read_answers(text, consignments))
+  licenses = licenses_file.parse(text => input.read_licenses(text, history))
+  simulator = if answers_file is some(answers) {
+    answers.parse(text => input.read_answers(text, consignments, history))
   } else {
     Simulator.from_seed(options.seed else 0, consignments)
   }
@@ -90,22 +98,21 @@ fn Setup.load(options: Options) -> Setup {
   today = options.date else zone.local(system.time_zone()).to_local(Clock.now()).date
   file = options.record
     else return Setup { consignments, ledger: Ledger(licenses, today), simulator }
-  refile = input.read_refile(options.refile, consignments)
-  decisions = if options.decisions is some(listed) {
-    parse_file(listed, input.read_decisions)
+  refile = input.read_refile(options.refile, consignments, history)
+  decisions = if decisions_file is some(listed) {
+    listed.parse(text => input.read_decisions(text, history))
   } else {
     []
   }
 
-  path = file.path()
-  if not io.exists(path) {
+  if existing is none {
     // A new record would refuse any decision, and a run that's refused mustn't create one.
-    var blank = History()
-    _ = apply_decisions(edit blank, decisions)
-    record.create(path)
+    _ = apply_decisions(edit history, decisions)
+    record.create(file.path())
+    (existing, history) = record.open(file.path())
   }
 
-  var (book, history) = record.open(path)
+  var book = existing.take() else panic("the record has been opened")
   settled = apply_decisions(edit history, decisions)
   ledger = opening_ledger(history, licenses, today)
   carryover = Carryover(history, manifest, refile)
@@ -130,9 +137,20 @@ fn Setup.file(edit self, pace: Pace) -> (Ledger, io.Error?) {
   }
 }
 
-fn parse_file<T: Owned, E: Shown>(file: cli.File, parse: fn(Str) -> T fails E) -> T {
-  text = io.read_text(file.path())
-  parse(text) catch e { fail input.Invalid { message: "\"{file.path()}\": {e}" } }
+fn open_if_exists(path: Path?) -> (Record?, History) {
+  claim if succeeds and result.0 is none { identical(result.1, History()) }
+
+  if path is some(given) and io.exists(given) { record.open(given) } else { (none, History()) }
+}
+
+data InputFile { name: Text, text: Text }
+
+fn InputFile.read(file: cli.File) -> InputFile {
+  InputFile { name: "{file.path()}", text: io.read_text(file.path()) }
+}
+
+fn InputFile.parse<T: Owned, E: Shown>(self, parse: fn(Str) -> T fails E) -> T {
+  parse(@text) catch e { fail input.Invalid { message: "\"{@name}\": {e}" } }
 }
 
 fn report_error(exit_code: u8, message: Str) -> u8 {

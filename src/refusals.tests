@@ -191,3 +191,21 @@ test "ids that the record already has stay usable" with scenarios {
       == CommandResult { exit_code: 1, stdout }
   })
 }
+
+test "a recorded id can be in the manifest, be answered and be filed again" with scenarios {
+  with_marked_record(() => {
+    write_manifest(" a\u{200e} ,P,IN,30,300.00,yes")
+    write_file("answers.csv", "{answers_header}\nA\u{200e},query,0,\n")
+    write_file("decisions.csv", "consignment,filing,answer,note\nA\u{200e},1,reject,\n")
+    run = run_command("{command} --record book --decisions decisions.csv --refile A\u{200e}")
+    expect run.exit_code == 1 and run.stdout.contains("filing 2: queried; holds 30 of L\u{200b}")
+  })
+}
+
+test "the record lets no other id through, not even a license's as a consignment's" with scenarios {
+  (id, code) = each(("B\u{200e}", "200E"), ("A\u{200e}\u{200e}", "200E"), ("L\u{200b}", "200B"))
+  with_marked_record(() => {
+    write_manifest("{id},P,IN,30,300.00,yes")
+    check_refused("\"manifest.csv\": an id has the invisible character U+{code}, on line 2")
+  })
+}
