@@ -8,9 +8,10 @@
 // The exception is another record that someone has joined on, which mustn't be erased. That can
 // happen during a run too, since `cat` doesn't wait for the lock.
 import crc
-import file_details
 import io
 import json
+import system { OpenFile }
+import unix { FileControl }
 import ./history { Entry, History }
 
 const signature = "clear-ship record 1 "
@@ -81,8 +82,8 @@ pub fn create(path: Path) {
   io.save_new(path, Header {}.text()) catch io.Error { reason: :exists, .. } {}
 }
 
-// No other run can open the record until this is dropped.
-pub type Record { path: Path, file: io.File, header: Header }
+// No other run can open the record until this is dropped. `end` is the same file, opened to append.
+pub type Record { path: Path, file: io.File, end: OpenFile, header: Header }
 
 // Reads the record, and doesn't change it.
 pub fn open(path: Path) -> (Record, History) {
@@ -99,7 +100,12 @@ pub fn open(path: Path) -> (Record, History) {
     else fail Unusable { path: file.name, problem: :damaged }
   if has_joined_record(file, header) { fail Unusable { path: file.name, problem: :joined } }
 
-  (Record { path, file, header }, history)
+  end = match FileControl.open_append(:path(path), 0o666) {
+    :ok(opened) => opened
+    :failed(reason) => fail file.error(reason)
+  }
+
+  (Record { path, file, end, header }, history)
 }
 
 // Shows that the record can be written, and clears up after a run that was killed or that failed.
@@ -141,7 +147,7 @@ pub fn Record.add(edit self, entries: [Entry]) {
   header = @header.after(lines)
   {
     // Unlike a write at an offset, this can't land on something that has just been joined on.
-    file_details.append(@path, lines, 0o666)
+    if FileControl.append(@end, lines) is :failed(reason) { fail @file.error(reason) }
     if @file.size() != header.end() { fail @file.error(:changed) }
     @file.sync()
     write_header(@file, header)
