@@ -209,3 +209,53 @@ test "the record lets no other id through, not even a license's as a consignment
     check_refused("\"manifest.csv\": an id has the invisible character U+{code}, on line 2")
   })
 }
+
+// ## Repeated options
+
+fn check_repeat_refused(options: Str, name: Str) {
+  before = (read_file("book"), read_file("c"))
+  run = run_command("manifest.csv licenses.csv {options}")
+  expect run.exit_code == 2 and run.stdout == "" and run.stderr.contains("{name} was given twice")
+  expect (read_file("book"), read_file("c")) == before
+}
+
+test "a second --decisions doesn't drop the first" with scenarios {
+  with_license(() => {
+    write_manifest("A,P,IN,30,1.00,yes\nB,P,IN,60,1.00,yes")
+    write_file("answers.csv", "{answers_header}\nA,query,0,\nB,query,0,\n")
+    expect run_command("{command} --record book").exit_code == 1
+    write_file("monday.csv", "consignment,filing,answer,note\nA,1,accept,\n")
+    write_file("tuesday.csv", "consignment,filing,answer,note\nB,1,accept,\n")
+    options = "--record book --decisions monday.csv --decisions tuesday.csv"
+    check_repeat_refused(options, "--decisions")
+  })
+}
+
+test "a second --record doesn't drop the first" with scenarios {
+  with_license(() => {
+    _ = clear("B,P,IN,60,1.00,yes", "c")
+    write_manifest("C,P,IN,70,1.00,yes")
+    check_repeat_refused("--record c --record book", "--record")
+  })
+}
+
+test "no option but --refile can be given twice, even with the same value" with scenarios {
+  with_license(() => {
+    write_manifest("A,P,IN,30,1.00,yes")
+    for option in [
+      "--date 2027-03-01",
+      "--merge",
+      "--jobs 1",
+      "--timeout 1s",
+      "--deadline 1s",
+      "--answers answers.csv",
+      "--seed 1",
+      "--record book",
+    ] {
+      check_repeat_refused("{option} {option}", option.cut(' ').0)
+    }
+
+    check_repeat_refused("-j 1 --jobs=1", "--jobs")
+    expect run_command("{command} --record book --refile A --refile A").exit_code == 0
+  })
+}
