@@ -53,6 +53,18 @@ Options is cli.Cli {
   manifest as "MANIFEST", licenses as "LICENSES", jobs as "-j --jobs", refile as "--refile ID"
 }
 
+fn Options.read() -> Options {
+  options = cli.read<Options>("clear-ship", reject_repeats: true)
+
+  // That only covers the options that take a value.
+  words = Env.args().map(word => "{word}")
+  if words[..words.find("--") else words.size].count(word => word == "--merge") > 1 {
+    fail cli.invalid("clear-ship", "--merge was given twice")
+  }
+
+  options
+}
+
 // `consignments` have the lines to file. `carryover` and `record` are none without --record.
 data Setup {
   consignments: List<Consignment>,
@@ -168,7 +180,7 @@ fn print_report(setup: Setup, ledger: Ledger) -> u8 {
 }
 
 fn main() -> u8 {
-  options = cli.read<Options>("clear-ship") catch e { return cli.report(e) }
+  options = Options.read() catch e { return cli.report(e) }
   var setup = Setup.load(options) catch e { return report_error(bad_input, "{e}") }
   pace = Pace {
     jobs: options.jobs,

@@ -257,5 +257,8 @@ test "no option but --refile can be given twice, even with the same value" with 
 
     check_repeat_refused("-j 1 --jobs=1", "--jobs")
     expect run_command("{command} --record book --refile A --refile A").exit_code == 0
+
+    write_file("--merge", read_file("licenses.csv") else "")
+    expect run_command("--merge --answers answers.csv -- manifest.csv --merge").exit_code == 0
   })
 }
