@@ -262,3 +262,41 @@ test "no option but --refile can be given twice, even with the same value" with 
     expect run_command("--merge --answers answers.csv -- manifest.csv --merge").exit_code == 0
   })
 }
+
+// ## Values
+
+test "a value of 1.200 isn't declared as 1.20" with scenarios {
+  with_license(() => {
+    write_manifest("A,P,IN,30,1.200,yes")
+    check_refused(
+      `"manifest.csv": value: must be a number with at most 2 decimal places, on line 2`
+    )
+  })
+}
+
+test "values, ids and cells that are only close to those mistakes still clear" with scenarios {
+  manifest = """
+    {manifest_header},description
+    BL 1,P,IN,10,1200,yes,"tea, black, loose,
+    in chests, 50 kg, net"
+    É-2,P,IN,20,1200.5,yes,"a, b, c, d, e, f, g"
+    BL 3,P,IN,30,1200.50,yes,
+
+    """
+  stdout = """
+    Cleared 3 of 3 consignments on 2027-03-01.
+
+    Cleared  Line  Product  Origin  Quantity    Value  License
+    BL 1        1  P        IN            10  1200.00  L
+    É-2         1  P        IN            20  1200.50  L
+    BL 3        1  P        IN            30  1200.50  L
+
+    License  Quantity  Accepted  Unanswered  Remaining  Expires
+    L             100        60           0         40  2027-12-31
+
+    """
+  with_license(() => {
+    write_file("manifest.csv", manifest)
+    expect run_command(command) == CommandResult { exit_code: 0, stdout }
+  })
+}
