@@ -206,3 +206,28 @@ test "an id may have letters of any kind and plain spaces, and any white space a
   expect consignment.lines[0].product == "TEA\u{200b}" and consignment.lines[0].origin == "C\u{a0}H"
   expect decisions("A,1,reject,No\u{200e}")[0].answer == :rejected("No\u{200e}")
 }
+
+// ## Values
+
+type Digit = Int where 0 <= it <= 9
+type Places = List<Digit> where it.size <= 5
+
+test "a value is read as it's written if it has up to two places, and is otherwise refused" (
+  whole: u32,
+  places: Places,
+  is_signed: Bool,
+  is_padded: Bool,
+) {
+  (sign, padding) = (if is_signed { "+" } else { "" }, if is_padded { " \t" } else { "" })
+  for zeros in 0..=3 {
+    digits = places + List.filled(zeros, 0)
+    row = "A,TEA,CH,1,{padding}{sign}{whole}.{digits.map(digit => "{digit}").join("")}{padding},no"
+    if digits.size <= 2 {
+      cents = Int(whole) * 100 + (digits.get(0) else 0) * 10 + (digits.get(1) else 0)
+      expect read_manifest(manifest_header + row)[0].lines[0].value.units == cents
+    } else {
+      expect manifest_problem(row)
+        == "value: must be a number with at most 2 decimal places, on line 2"
+    }
+  }
+}
