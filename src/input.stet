@@ -62,8 +62,13 @@ fn check_no_hidden_row(cells: [Text], line: Size) {
   }
 }
 
-// Returns each row with the number of its line.
-fn read_rows<Row: csv.Csv + Owned>(text: Str) -> List<(Size, Row)> {
+fn any_cells(_reader: csv.Reader) {}
+
+// Returns each row with the number of its line. `check_cells` sees the row as it was typed.
+fn read_rows<Row: csv.Csv + Owned>(
+  text: Str,
+  check_cells: fn(csv.Reader) fails Invalid = any_cells,
+) -> List<(Size, Row)> {
   var reader = csv.named_reader(text, ',')
   check_no_hidden_row(reader.names, reader.line)
   reader.rename_columns(name => name.trim().lower_ascii())
@@ -80,6 +85,7 @@ fn read_rows<Row: csv.Csv + Owned>(text: Str) -> List<(Size, Row)> {
     check_no_hidden_row(reader.row, reader.line)
     if reader.row.all(cell => cell.is_blank()) { continue }  // Spreadsheets export such rows.
     rows.push((reader.line, reader.decode<Row>(csv.RecordOptions { trim_cells: true })))
+    check_cells(reader)
   }
 
   rows
@@ -96,6 +102,19 @@ data ManifestRow is csv.Csv {
   needs_license: YesOrNo,
 }
 
+const digits = ascii_set("0123456789")
+
+// 1.200 fits a Value, but the carrier may have meant 1,200.
+fn check_places(reader: csv.Reader) {
+  value = reader.get("value") else panic("a manifest has that column")
+  places = value.cut('.').1 else return
+  if places.skip(0, digits) > 2 {
+    fail Invalid {
+      message: "value: must be a number with at most 2 decimal places, on line {reader.line}",
+    }
+  }
+}
+
 // Rows with the same id make one consignment, which stands where the first of them does.
 pub fn read_manifest(text: Str, history: History = History()) -> List<Consignment> {
   claim if succeeds {
@@ -105,7 +124,7 @@ pub fn read_manifest(text: Str, history: History = History()) -> List<Consignmen
   }
 
   var lines = Map<Text, List<Line>>()
-  for (line, row) in read_rows<ManifestRow>(text) {
+  for (line, row) in read_rows<ManifestRow>(text, check_places) {
     invariant every listed, _ in lines { is_visible(listed) or history.latest.has(listed) }
 
     id = read_consignment_id(row.consignment, line, history)
