@@ -1,7 +1,7 @@
 # Notes
 
 ## Open questions
-- What should `--merge` do with rows of the same goods that disagree on `needs_license`? The ticket keeps the first row's word, but if that's `no`, a later row's goods would be filed without their license, against rule 4. So the merged line needs a license if any of its rows does, and then all of it draws on licenses, even the rows that said `no`. Keeping such rows apart, or refusing the run, would spare the licenses.
+None.
 
 ## Rules that must always hold
 1. Accepted and open filings together never exceed a license's quantity, over all runs on one record. An open filing is one that's queried or has no answer.

@@ -33,7 +33,7 @@ These were all seen, and the spec doesn't settle them. The owner has since decid
 - The largest quantities and values, merged, split and read back from the record, and odd characters in ids and notes.
 - Size: 25,000 consignments on a record with 1 to 25,000 jobs (5 s at most), a twelfth such ship on one record (1 s), 25,000 licenses (9 s), and one consignment of 100,000 rows (under 2 s).
 
-### The bug
+### The bug, now fixed
 **Two records joined into one file are accepted, and the second is erased without a word.** It takes a broker who joins the files by hand, and README.md does say not to edit a record. But it also says that a damaged one is refused.
 
 Take the license `L,P,IN,100,2027-12-31`, an answers file with no rows, and `--date 2027-03-01`.
@@ -46,8 +46,8 @@ The right answer is exit 2, with nothing filed and b as it was, since a file tha
 The program exits with 0, clears C, shows 100 of L as accepted, and removes B's filing from b. Customs has now accepted 160 on a license for 100. With B's manifest in step 3, it files B a second time.
 
 ### For the owner to decide
-These were all seen, and look deliberate.
-1. Merged rows that disagree on `needs_license` can hold up a consignment. Take 40 that say `no` and 70 of the same goods that say `yes`, with a license for 100. They clear without `--merge`, and are "10 short" with it. The ticket would keep the first row's `no`, and file all 110 with no license. This is the open question in NOTES.md.
+These were all seen, and look deliberate. The owner has since decided that they stay as they are.
+1. Merged rows that disagree on `needs_license` can hold up a consignment. Take 40 that say `no` and 70 of the same goods that say `yes`, with a license for 100. They clear without `--merge`, and are "10 short" with it. The ticket would keep the first row's `no`, and file all 110 with no license. This was the open question in NOTES.md.
 2. Dividing a row is no change, even for a broker who never uses `--merge`. If customs rejects one row of 60 with "declare each container", and the broker makes it two of 30, it isn't filed again. Nor is it if one of the new rows says `no`. The report only repeats the old rejection, and doesn't suggest `--refile`.
 3. Nothing says that a record is new. If the file has been moved, or its name is mistyped, the whole ship is filed again from full licenses. An older copy that's put back is also taken at its word.
 4. If the record fails during a run, answers that came after that are only in that run's report. The next run calls those filings interrupted, and the broker has to settle them in `--decisions`.
@@ -65,10 +65,10 @@ These were all seen, and look deliberate.
 - Size: 25,000 decisions with as many `--refile` options, licenses for 25,000 products, and a consignment of a million lines read back from the record. Each took under 2 s.
 
 ### Bugs
-No new bug was found. **The second review's bug is still there:** its steps still give exit 0, and erase B's filing.
+No new bug was found. The second review's bug was still there, and has since been fixed.
 
 ### For the owner to decide
-These were all seen, and the spec doesn't settle them. None gives a warning.
+These were all seen, and the spec doesn't settle them. None gave a warning. The owner has since decided: 1, 2, 3 and 5 now refuse the run, and the rest stay as they are.
 1. Two lone quotes hide the rows between them. Give a manifest a last column, `description`, and four consignments, A to D. Put a ditto mark (`"`) there for B and for C. The run says "Cleared 3 of 3" and exits with 0, and C is neither filed nor mentioned. Ditto marks in the notes of `--decisions` lose a decision in the same way. Such a file is valid CSV, with a cell of two lines, so refusing it would also refuse real descriptions that have several lines.
 2. Of an option that's given twice, only the last counts. With the second review's two records, `--record c --record b` ignores c and clears C, so customs has accepted 160 on a license for 100. With `--decisions monday --decisions tuesday`, Monday's filings stay open.
 3. An invisible character makes a new id. If A was accepted, and the next manifest has A with a left-to-right mark (U+200E) after it, as pasted text can, then it's filed again, and the report shows it as plain A. A license that's listed again with a zero-width space after its id is drawn on twice.
