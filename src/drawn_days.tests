@@ -2,8 +2,11 @@
 // model goes by the owner's rules alone, and has to share no code with the program.
 import random { Rng }
 import sim
-import server/scenarios { power_loss, read_file, start_command, write_file }
-import ./main
+import server/scenarios { power_loss, start_command }
+import ./runs {
+  on_record, run_refused, with_licenses, write_answers, write_decisions, write_licenses,
+  write_manifest,
+}
 
 type Reply = accept | query | reject | silence
 
@@ -221,17 +224,13 @@ fn section(header: Str, rows: [Text]) -> List<Text> {
   if rows.is_empty() { [] } else { top + rows }
 }
 
-fn write_rows(path: Str, header: Str, rows: [Text]) {
-  write_file(path, "{header}\n{rows.join("\n")}")
-}
-
 // Writes the day's files, and returns its command.
 fn Day.prepare(self) -> Text {
   lines = @cargo.flat_map(cargo => cargo.rows.map(row => "{cargo.id},TEA,IN,{row},{row},yes"))
-  write_rows("manifest", "consignment,product,origin,quantity,value,needs_license", lines)
+  write_manifest(lines.join("\n"))
 
   licenses = @license_order.map(at => "L{at},TEA,IN,{@quotas[at]},{2030 + at}-01-01")
-  write_rows("licenses", "license,products,origins,quantity,expires", licenses)
+  write_licenses(licenses.join("\n"))
 
   answers = @cargo.map(cargo => {
     if cargo.reply is :silence {
@@ -241,28 +240,28 @@ fn Day.prepare(self) -> Text {
     }
   })
 
-  write_rows("answers", "consignment,answer,delay_ms,note", answers)
+  write_answers(answers.join("\n"))
 
   rulings = @rulings.map(
     ruling => "{ruling.id},{ruling.number},{if ruling.accepts { "accept" } else { "reject" }},"
   )
-  write_rows("decisions", "consignment,filing,answer,note", rulings)
+  write_decisions(rulings.join("\n"))
 
   timeout = if @ending is :timeout { 1s } else { 1h }
   named = @cargo.filter(cargo => cargo.is_named).map(cargo => " --refile {cargo.id}").join("")
   merge = if @merges { " --merge" } else { "" }
-  "manifest licenses --answers answers --record book --decisions decisions -j 1 --timeout {timeout}{named}{merge}"
+  "{on_record} --decisions decisions -j 1 --timeout {timeout}{named}{merge}"
 }
 
 fn check_day(edit model: Model, day: Day) {
-  before = read_file("book")
-  process = start_command(day.prepare())
-  exit_code = process.wait_for_exit(1m)
+  command = day.prepare()
   model = model.begin(day) else {
-    expect exit_code == 2 and process.stdout() == "" and read_file("book") == before
+    _ = run_refused(command)
     return
   }
 
+  process = start_command(command)
+  exit_code = process.wait_for_exit(1m)
   if model.run(day) is some(report) {
     expect process.stdout().lines().map(line => line.words().list().join(" ")) == report
     expect exit_code == if model.cleared(day) == day.cargo.size { 0 } else { 1 }
@@ -276,7 +275,7 @@ test "every day's report is the model's, through rulings, refiling, merging, kil
   seed: Int,
 ) with scenarios {
   sim.set_max_delay(0ms)
-  scenarios.run(main.main, autostart: false, () => {
+  with_licenses("", () => {
     var rng = random.new(seed), model = Model {}
     for _ in 0..20 { check_day(edit model, any_day(edit rng)) }
   })

@@ -7,18 +7,9 @@ import server/scenarios {
 }
 import ./audit { Circumstances, check_report }
 import ./drawn { DrawnShip, HalfSeconds, Ship, SmallJobs }
-
-const sample_manifest: Str = embed "../sample/manifest.csv"
-const sample_licenses: Str = embed "../sample/licenses.csv"
-const sample_answers: Str = embed "../sample/answers.csv"
-
-fn with_sample(scene: fn()) {
-  files = [
-    ("manifest", sample_manifest.bytes),
-    ("licenses", sample_licenses.bytes),
-    ("answers", sample_answers.bytes),
-  ]
-  scenarios.run(main, autostart: false, files: files, scene)
+import ./runs {
+  check_refused, no_record, on_record, run_refused, sample_licenses, with_licenses, with_sample,
+  write_answers, write_licenses, write_manifest,
 }
 
 const sample_report = """
@@ -45,8 +36,7 @@ const sample_report = """
 
 test "the sample's report, where BL-103 gets what BL-101 gives back" with scenarios {
   with_sample(() => {
-    expect run_command("manifest licenses --answers answers")
-      == CommandResult { exit_code: 1, stdout: sample_report }
+    expect run_command(no_record) == CommandResult { exit_code: 1, stdout: sample_report }
   })
 }
 
@@ -59,27 +49,26 @@ test "with one job, BL-102 is filed after the rejection and so gets the earlier 
     .replace("250         300", "550           0")
     .replace("400           0", "100         300")
   with_sample(() => {
-    expect run_command("manifest licenses --answers answers -j 1")
-      == CommandResult { exit_code: 1, stdout }
+    expect run_command("{no_record} -j 1") == CommandResult { exit_code: 1, stdout }
   })
 }
 
 test "the date decides which licenses are good, and a clear ship exits with 0" with scenarios {
   with_sample(() => {
-    write_file("beef", "{sample_manifest.lines()[0]}\nB,0201.30,UY,1000,1,yes\n")
-    write_file("answers", sample_answers.lines()[0])
-    expect run_command("beef licenses --answers answers --date 2027-02-28").exit_code == 0
-    expect run_command("beef licenses --answers answers").exit_code == 1
+    write_manifest("B,0201.30,UY,1000,1,yes\n")
+    write_answers("")
+    expect run_command("{no_record} --date 2027-02-28").exit_code == 0
+    expect run_command(no_record).exit_code == 1
   })
 }
 
-const slow_answers = "consignment,answer,delay_ms,note\nBL-101,reject,20000,\n"
+const slow_answers = "BL-101,reject,20000,\n"
 const unanswered_row = "BL-101   no answer from customs; holds 400 of DAIRY-MAR, 200 of DAIRY-JUN\n"
 
 test "a rejection that comes too late gives nothing back" with scenarios {
   with_sample(() => {
-    write_file("answers", slow_answers)
-    run = run_command("manifest licenses --answers answers {each("--timeout", "--deadline")} 5s")
+    write_answers(slow_answers)
+    run = run_command("{no_record} {each("--timeout", "--deadline")} 5s")
     expect run.exit_code == 1 and run.stdout.contains(unanswered_row)
   })
 }
@@ -87,8 +76,8 @@ test "a rejection that comes too late gives nothing back" with scenarios {
 test "Ctrl-C, SIGTERM or SIGHUP stops the filing, and the report is still printed" with scenarios {
   (signal, exit_code) = each((SignalKind.int, 130), (SignalKind.term, 143), (SignalKind.hup, 129))
   with_sample(() => {
-    write_file("answers", slow_answers)
-    process = start_command("manifest licenses --answers answers")
+    write_answers(slow_answers)
+    process = start_command(no_record)
     wait(2s)
     process.signal(signal)
     expect process.wait_for_exit(1s) == exit_code
@@ -96,18 +85,12 @@ test "Ctrl-C, SIGTERM or SIGHUP stops the filing, and the report is still printe
   })
 }
 
-fn refusal(message: Str) -> CommandResult {
-  CommandResult { exit_code: 2, stderr: "clear-ship: {message}\n" }
-}
-
 test "a bad file or option is refused before anything is filed" with scenarios {
   with_sample(() => {
-    expect run_command("manifest x") == refusal(`"x": no such file or folder`)
-    expect run_command("licenses manifest")
-      == refusal(`"licenses": the header has no consignment column`)
+    check_refused("manifest x", `"x": no such file or folder`)
+    check_refused("licenses manifest", `"licenses": the header has no consignment column`)
     for options in ["-j 0", "--timeout 0s", "--date 2027-02-30", "--answers answers --seed 1"] {
-      run = run_command("manifest licenses {options}")
-      expect run.exit_code == 2 and run.stdout == ""
+      _ = run_refused("manifest licenses {options}")
     }
   })
 }
@@ -122,8 +105,8 @@ test "a report that can't be written exits with 3" with scenarios {
 
 test "a report that can't be written exits with 3 after a signal too" with scenarios {
   with_sample(() => {
-    write_file("answers", slow_answers)
-    process = start_command("manifest licenses --answers answers")
+    write_answers(slow_answers)
+    process = start_command(no_record)
     wait(2s)
     process.close_output()
     process.signal(:term)
@@ -140,7 +123,7 @@ test "the seed decides what customs says, and is 0 by default" with scenarios {
 }
 
 fn write_ship(ship: Ship) {
-  var manifest = "{sample_manifest.lines()[0]}\n", answers = "{sample_answers.lines()[0]}\n"
+  var manifest = "", answers = ""
   for at, consignment in ship.consignments() {
     for line in consignment.lines {
       needs = if line.needs_license { "yes" } else { "no" }
@@ -157,15 +140,15 @@ fn write_ship(ship: Ship) {
     answers.add("C{at},{answer},{verdict.seconds * 1000},a note\n")
   }
 
-  var licenses = "{sample_licenses.lines()[0]}\n"
+  var licenses = ""
   for license in ship.licenses() {
     codes = "{license.products.keys().join(";")},{license.origins.keys().join(";")}"
     licenses.add("{license.id},{codes},{license.quantity},{license.expires}\n")
   }
 
-  write_file("manifest", manifest)
-  write_file("licenses", licenses)
-  write_file("answers", answers)
+  write_manifest(manifest)
+  write_licenses(licenses)
+  write_answers(answers)
 }
 
 type Stop = none_comes | deadline | int | term | hup
@@ -178,7 +161,7 @@ test "every figure in a drawn ship's report is right, however the run ends" (
 ) with scenarios {
   ship = draw.ship()
   sim.set_max_delay(0ms)
-  scenarios.run(main, autostart: false, () => {
+  with_licenses("", () => {
     write_ship(ship)
     limit = if stop is :none_comes { 1h } else { max(500ms * halves, 1ms) }
     deadline = if stop is :deadline { "--deadline {limit.ms()}ms" } else { "" }
@@ -190,8 +173,7 @@ test "every figure in a drawn ship's report is right, however the run ends" (
     }
 
     start = Clock.monotonic()
-    process =
-      start_command("manifest licenses --answers answers -j {jobs} --timeout 3500ms {deadline}")
+    process = start_command("{no_record} -j {jobs} --timeout 3500ms {deadline}")
     var signal_code: Int? = none
     if process.wait_for_exit(limit) is none and signal is some(kind) {
       process.signal(kind)
@@ -208,8 +190,6 @@ test "every figure in a drawn ship's report is right, however the run ends" (
 
 // ## With a record
 
-const on_record = "manifest licenses --answers answers --record book"
-
 fn with_filed_line(report: Str, filed: Int) -> Text {
   (first, rest) = report.cut('\n')
   "{first}\nFiled {filed} in this run.\n{rest else ""}"
@@ -219,7 +199,7 @@ test "a second run files nothing again, and reports what the first one did" with
   with_sample(() => {
     expect run_command(on_record)
       == CommandResult { exit_code: 1, stdout: with_filed_line(sample_report, 4) }
-    write_file("answers", sample_answers.lines()[0])
+    write_answers("")
     expect run_command(on_record)
       == CommandResult { exit_code: 1, stdout: with_filed_line(sample_report, 0) }
   })
@@ -228,7 +208,7 @@ test "a second run files nothing again, and reports what the first one did" with
 test "a wait that a timeout, the deadline or a signal ended is still just unanswered later"
     with scenarios {
   with_sample(() => {
-    write_file("answers", slow_answers)
+    write_answers(slow_answers)
     limit = each("--timeout 1s", "--deadline 1s", "")
     process = start_command("{on_record} {limit}")
     if process.wait_for_exit(2s) is none { process.signal(:term) }
@@ -240,7 +220,7 @@ test "a wait that a timeout, the deadline or a signal ended is still just unansw
 test "a wait that a kill or a power cut ended is interrupted, and earlier answers are kept"
     with scenarios {
   with_sample(() => {
-    write_file("answers", slow_answers)
+    write_answers(slow_answers)
     process = start_command(on_record)
     wait(2s)
     if each(true, false) { process.signal(:kill) } else { power_loss() }
@@ -259,35 +239,29 @@ test "a wait that a kill or a power cut ended is interrupted, and earlier answer
 test "a record that's in use, damaged or no record at all is refused, and is left alone"
     with scenarios {
   with_sample(() => {
-    write_file("answers", slow_answers)
+    write_answers(slow_answers)
     first = start_command(on_record)
     wait(2s)
-    expect run_command(on_record) == refusal(`"book": another run is using the record`)
+    check_refused(on_record, `"book": another run is using the record`)
     expect first.wait_for_exit(1m) == 1
 
-    damaged = (read_file("book") else "").replace("BL-102", "BL-112")
-    write_file("book", damaged)
-    expect run_command(on_record) == refusal(`"book": the record is damaged`)
-    expect run_command("manifest licenses --record manifest")
-      == refusal(`"manifest": it isn't a record of filings`)
-    expect read_file("book") == damaged and read_file("manifest") == sample_manifest
+    write_file("book", (read_file("book") else "").replace("BL-102", "BL-112"))
+    check_refused(on_record, `"book": the record is damaged`)
+    check_refused("manifest licenses --record manifest", `"manifest": it isn't a record of filings`)
   })
 }
 
 test "a record that can't be written at the start is refused" with scenarios {
   with_sample(() => {
     if each(true, false) { expect run_command(on_record).exit_code == 1 }
-    before = read_file("book")
     set_disk_fault(each(DiskFault.full, :error))
-    run = run_command(on_record)
-    expect run.exit_code == 2 and run.stdout == "" and run.stderr.contains("book")
-    expect read_file("book") == before
+    expect run_refused(on_record).contains("book")
   })
 }
 
 test "if the record fails later, no more is filed, and the report is still printed" with scenarios {
   with_sample(() => {
-    write_file("answers", slow_answers)
+    write_answers(slow_answers)
     process = start_command("{on_record} -j 1")
     wait(2s)
     (fault, cause) = each(
@@ -326,22 +300,14 @@ test "--refile files a rejected consignment again, once, if it fits" with scenar
 
 test "--refile needs a record, and an id in the manifest" with scenarios {
   with_sample(() => {
-    expect run_command("{on_record} --refile BL-9")
-      == refusal("--refile names BL-9, which isn't in the manifest")
-    expect read_file("book") is none
-    run = run_command("manifest licenses --refile BL-101")
-    expect run.exit_code == 2
-      and run.stdout == ""
-      and run.stderr.contains("--refile needs --record")
+    check_refused("{on_record} --refile BL-9", "--refile names BL-9, which isn't in the manifest")
+    check_refused("manifest licenses --refile BL-101", "--refile needs --record (see --help)")
   })
 }
-
-const rejection: Str = embed "../sample/decisions.csv"
 
 test "what a decision gives back is used in that run, and the decision is kept" with scenarios {
   with_sample(() => {
     expect run_command(on_record).exit_code == 1
-    write_file("decisions", rejection)
     report = run_command("{on_record} --decisions decisions").stdout
     expect report.starts_with("Cleared 3 of 6 consignments on 2027-03-01.\nFiled 1 in this run.\n")
     expect report.contains("BL-102   rejected (no invoice)\n")
@@ -351,14 +317,14 @@ test "what a decision gives back is used in that run, and the decision is kept" 
 
 test "--decisions needs a record, and doesn't create one" with scenarios {
   with_sample(() => {
-    write_file("decisions", rejection)
-    expect run_command("{on_record} --decisions decisions")
-      == refusal("--decisions names filing 1 of BL-102, which isn't in the record")
-    expect read_file("book") is none
-    run = run_command("manifest licenses --decisions decisions")
-    expect run.exit_code == 2
-      and run.stdout == ""
-      and run.stderr.contains("--decisions needs --record")
+    check_refused(
+      "{on_record} --decisions decisions",
+      "--decisions names filing 1 of BL-102, which isn't in the record",
+    )
+    check_refused(
+      "manifest licenses --decisions decisions",
+      "--decisions needs --record (see --help)",
+    )
   })
 }
 
@@ -374,7 +340,6 @@ test "whatever fails in a run, the record opens, and keeps what was reported" wi
   with_sample(() => {
     is_second_day = each(false, true)
     if is_second_day { expect run_command(on_record).exit_code == 1 }
-    write_file("decisions", rejection)
     command = if is_second_day { "{on_record} --decisions decisions" } else { on_record }
     before = read_file("book")
     run = simulate(() => run_command(command))

@@ -1,24 +1,14 @@
 // Runs with and without --merge, with the exact report of each. The owner gave most of these cases.
-import server/scenarios { CommandResult, read_file, run_command, write_file }
-import ./main
+import server/scenarios { CommandResult, run_command }
+import ./runs { check_refused, no_record, on_record, with_licenses, write_answers, write_manifest }
 
 const licenses = """
-  license,products,origins,quantity,expires
   DAIRY-JUN,0406.90;0405.10,CH;NZ,600,2027-06-30
   DAIRY-MAR,0406.90,CH;NZ,400,2027-03-31
 
   """
 
-// `answers` are rows, without their header.
-fn run(manifest: Str, options: Str, answers: Str = "") -> CommandResult {
-  write_file("manifest", manifest)
-  write_file("licenses", licenses)
-  write_file("answers", "consignment,answer,delay_ms,note\n{answers}")
-  run_command("manifest licenses --answers answers -j 1 {options}")
-}
-
 const scattered = """
-  consignment,product,origin,quantity,value,needs_license
   BL-1,0406.90,NZ,100,1000.10,yes
   BL-1,0902.30,IN,30,240.00,no
   BL-2,0406.90,NZ,20,200.00,yes
@@ -64,16 +54,16 @@ const unmerged_report = """
   """
 
 test "rows of the same goods are one line with --merge, and only then" with scenarios {
-  scenarios.run(main.main, autostart: false, () => {
-    expect run(scattered, "--date 2027-03-01 --merge")
+  with_licenses(licenses, () => {
+    write_manifest(scattered)
+    expect run_command("{no_record} -j 1 --merge")
       == CommandResult { exit_code: 0, stdout: merged_report }
-    expect run(scattered, "--date 2027-03-01")
+    expect run_command("{no_record} -j 1")
       == CommandResult { exit_code: 0, stdout: unmerged_report }
   })
 }
 
 const plentiful = """
-  consignment,product,origin,quantity,value,needs_license
   BL-1,0406.90,NZ,300,4000.00,yes
   BL-1,0406.90,NZ,300,1000.00,yes
   BL-2,0902.30,IN,5,40.00,no
@@ -101,14 +91,14 @@ const split_report = """
   """
 
 test "a merged line may be split, or be short" with scenarios {
-  scenarios.run(main.main, autostart: false, () => {
-    expect run(plentiful, "--date 2027-03-01 --merge")
+  with_licenses(licenses, () => {
+    write_manifest(plentiful)
+    expect run_command("{no_record} -j 1 --merge")
       == CommandResult { exit_code: 1, stdout: split_report }
   })
 }
 
 const too_large = """
-  consignment,product,origin,quantity,value,needs_license
   BL-1,0902.30,IN,1,1.00,no
   BL-2,0902.30,IN,9223372036854775807,1.00,no
   BL-2,0902.30,IN,1,1.00,no
@@ -116,32 +106,28 @@ const too_large = """
   """
 
 test "a sum that's too large is refused with --merge, and the record is left alone" with scenarios {
-  refusal = CommandResult {
-    exit_code: 2,
-    stderr: "clear-ship: the rows of BL-2 can't be merged, as a quantity or a value would be too large\n",
-  }
+  message = "the rows of BL-2 can't be merged, as a quantity or a value would be too large"
+  with_licenses(licenses, () => {
+    write_manifest(too_large)
+    check_refused("{no_record} --merge", message)
+    check_refused("{on_record} --merge", message)
 
-  scenarios.run(main.main, autostart: false, () => {
-    expect run(too_large, "--date 2027-03-01 --merge") == refusal
-    expect run(too_large, "--record book --merge") == refusal and read_file("book") is none
-
-    expect run(too_large, "--record book").exit_code == 0
-    before = read_file("book")
-    expect run(too_large, "--record book --merge") == refusal and read_file("book") == before
-    expect run(too_large, "--record book").stdout.contains("Filed 0 in this run.\n")
+    expect run_command(on_record).exit_code == 0
+    check_refused("{on_record} --merge", message)
+    expect run_command(on_record).stdout.contains("Filed 0 in this run.\n")
   })
 }
 
 const mixed = """
-  consignment,product,origin,quantity,value,needs_license
   BL-1,0201.30,AR,1,1.00,no
   BL-1,0201.30,AR,500,500.00,yes
 
   """
 
 test "goods that need a license aren't cleared by a first row that needs none" with scenarios {
-  scenarios.run(main.main, autostart: false, () => {
-    held = run(mixed, "--merge")
+  with_licenses(licenses, () => {
+    write_manifest(mixed)
+    held = run_command("{no_record} --merge")
     expect held.exit_code == 1
     expect held.stdout.contains("BL-1     line 1, 501 of 0201.30 from AR: no license covers it\n")
   })
@@ -150,7 +136,6 @@ test "goods that need a license aren't cleared by a first row that needs none" w
 // ## On one record
 
 const first_manifest = """
-  consignment,product,origin,quantity,value,needs_license
   BL-1,0406.90,NZ,100,1000.00,yes
   BL-1,0406.90,NZ,50,600.00,yes
   BL-2,0406.90,CH,200,2400.00,yes
@@ -224,19 +209,23 @@ const third_report = """
 
 test "turning --merge on or off files nothing again, and filings are reported as they were made"
     with scenarios {
-  manifest = first_manifest + later_rows
+  daily = "{on_record} -j 1"
   last_report = third_report.replace("03-03", "03-04").replace("Filed 1", "Filed 0")
-  scenarios.run(main.main, autostart: false, () => {
-    expect run(
-      first_manifest,
-      "--record book --date 2027-03-01",
-      "BL-2,reject,0,no health certificate",
-    ) == CommandResult { exit_code: 1, stdout: first_report }
-    expect run(manifest, "--record book --date 2027-03-02 --merge", "BL-4,reject,0,wrong value")
+  with_licenses(licenses, () => {
+    write_manifest(first_manifest)
+    write_answers("BL-2,reject,0,no health certificate")
+    expect run_command("{daily} --date 2027-03-01")
+      == CommandResult { exit_code: 1, stdout: first_report }
+
+    write_manifest(first_manifest + later_rows)
+    write_answers("BL-4,reject,0,wrong value")
+    expect run_command("{daily} --date 2027-03-02 --merge")
       == CommandResult { exit_code: 1, stdout: second_report }
-    expect run(manifest, "--record book --date 2027-03-03 --merge --refile BL-2")
+
+    write_answers("")
+    expect run_command("{daily} --date 2027-03-03 --merge --refile BL-2")
       == CommandResult { exit_code: 1, stdout: third_report }
-    expect run(manifest, "--record book --date 2027-03-04")
+    expect run_command("{daily} --date 2027-03-04")
       == CommandResult { exit_code: 1, stdout: last_report }
   })
 }
