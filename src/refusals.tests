@@ -1,52 +1,33 @@
 // Mistakes in what a run is given, which have to refuse it. The owner gave the first case of each.
 import sim
 import server/scenarios { CommandResult, read_file, run_command, write_file }
-import ./main
-
-const manifest_header = "consignment,product,origin,quantity,value,needs_license"
-const licenses_header = "license,products,origins,quantity,expires"
-const answers_header = "consignment,answer,delay_ms,note"
-const command = "manifest.csv licenses.csv --answers answers.csv --date 2027-03-01 -j 1"
-
-// Starts with a license L for 100, and a customs that accepts everything.
-fn with_license(scene: fn()) {
-  scenarios.run(main.main, autostart: false, () => {
-    write_file("licenses.csv", "{licenses_header}\nL,P,IN,100,2027-12-31\n")
-    write_file("answers.csv", "{answers_header}\n")
-    scene()
-  })
+import ./runs {
+  check_refused, licenses_header, manifest_header, no_record, on_record, with_licenses,
+  write_answers, write_decisions, write_licenses, write_manifest,
 }
 
-fn write_manifest(rows: Str) { write_file("manifest.csv", "{manifest_header}\n{rows}\n") }
+const one_license = "L,P,IN,100,2027-12-31\n"
 
 // Clears the rows on a record, and returns what it then holds.
 fn clear(rows: Str, record: Str) -> Text {
   write_manifest(rows)
-  expect run_command("{command} --record {record}").exit_code == 0
+  expect run_command("{no_record} -j 1 --record {record}").exit_code == 0
   read_file(record) else panic("the run made a record")
-}
-
-// The run is on the record `book`, which has to stay as it is, or stay missing.
-fn check_refused(message: Str, options: Str = "") {
-  before = read_file("book")
-  expect run_command("{command} --record book {options}")
-    == CommandResult { exit_code: 2, stderr: "clear-ship: {message}\n" }
-  expect read_file("book") == before
 }
 
 // ## Joined records
 
 test "a record that has another one joined on is refused" with scenarios {
-  with_license(() => {
+  with_licenses(one_license, () => {
     write_file("book", clear("A,P,IN,30,1.00,yes", "b") + clear("B,P,IN,60,1.00,yes", "c"))
     write_manifest("C,P,IN,70,1.00,yes")
-    check_refused(`"book": another record has been joined to it`)
+    check_refused(on_record, `"book": another record has been joined to it`)
   })
 }
 
 // `cat` doesn't wait for the lock, so it can come before any of a run's file operations.
 test "a record that's joined on during a run isn't erased, or counted as its own" with scenarios {
-  with_license(() => {
+  with_licenses(one_license, () => {
     ours = clear("A,P,IN,30,1.00,yes", "b")
     other = clear("B,P,IN,60,1.00,yes", "c")
     write_manifest("C,P,IN,70,1.00,yes")
@@ -57,7 +38,7 @@ test "a record that's joined on during a run isn't erased, or counted as its own
       (run, join) = sim.pause_at_file_operation(
         operation,
         1m,
-        () => run_command("{command} --record book"),
+        () => run_command(on_record),
         _ => write_file("book", ((read_file("book") else "").bytes) + other),
       )
 
@@ -68,12 +49,12 @@ test "a record that's joined on during a run isn't erased, or counted as its own
         continue
       }
 
-      check_refused(`"book": another record has been joined to it`)
+      check_refused(on_record, `"book": another record has been joined to it`)
 
       // Once it's taken off again, the record has just what the run said that it filed.
       write_file("book", book.cut_text(other).0)
       filed_again = if run.stdout.contains("Filed 1 ") { 0 } else { 1 }
-      expect run_command("{command} --record book").stdout.contains("Filed {filed_again} ")
+      expect run_command(on_record).stdout.contains("Filed {filed_again} ")
     }
 
     // A starting run looks, tries a write, looks again and cuts that off. No call can look and
@@ -88,9 +69,9 @@ const hides_a_row =
   "a cell has a line break and enough commas to hide a row, so look for a stray quote or ditto mark"
 
 test "ditto marks that hide a consignment are refused" with scenarios {
-  with_license(() => {
+  with_licenses(one_license, () => {
     write_file(
-      "manifest.csv",
+      "manifest",
       """
         {manifest_header},description
         A,P,IN,10,1.00,yes,tea
@@ -100,59 +81,56 @@ test "ditto marks that hide a consignment are refused" with scenarios {
 
         """,
     )
-    check_refused("\"manifest.csv\": {hides_a_row}, on line 3")
+    check_refused(on_record, "\"manifest\": {hides_a_row}, on line 3")
   })
 }
 
 test "so are those that hide a license, an answer or a decision" with scenarios {
   (file, text) = each(
-    ("licenses.csv", "{licenses_header},holder\nL,P,IN,100,2027-12-31,\"\nM,P,IN,1,2027-12-31,\""),
-    ("answers.csv", "{answers_header}\nA,query,0,\"\nB,reject,0,\""),
-    ("decisions.csv", "consignment,filing,answer,note\nA,1,accept,\"\nB,1,accept,\""),
+    ("licenses", "{licenses_header},holder\nL,P,IN,100,2027-12-31,\"\nM,P,IN,1,2027-12-31,\""),
+    ("answers", "consignment,answer,delay_ms,note\nA,query,0,\"\nB,reject,0,\""),
+    ("decisions", "consignment,filing,answer,note\nA,1,accept,\"\nB,1,accept,\""),
   )
-  with_license(() => {
+  with_licenses(one_license, () => {
     _ = clear("A,P,IN,30,1.00,yes\nB,P,IN,60,1.00,yes", "book")
-    write_file("decisions.csv", "consignment,filing,answer,note\n")
+    write_decisions("")
     write_file(file, text)
-    check_refused("\"{file}\": {hides_a_row}, on line 2", "--decisions decisions.csv")
+    check_refused("{on_record} --decisions decisions", "\"{file}\": {hides_a_row}, on line 2")
   })
 }
 
 // ## Invisible characters
 
 test "an accepted consignment isn't filed again with a left-to-right mark after it" with scenarios {
-  with_license(() => {
+  with_licenses(one_license, () => {
     _ = clear("A,P,IN,30,1.00,yes", "book")
     write_manifest("A\u{200e},P,IN,30,1.00,yes")
-    check_refused(`"manifest.csv": an id has the invisible character U+200E, on line 2`)
+    check_refused(on_record, `"manifest": an id has the invisible character U+200E, on line 2`)
   })
 }
 
 test "a license can't be listed again with a zero-width space after it" with scenarios {
-  with_license(() => {
+  with_licenses(one_license, () => {
     write_manifest("A,P,IN,160,1.00,yes")
-    write_file(
-      "licenses.csv",
-      "{licenses_header}\nL,P,IN,100,2027-12-31\nL\u{200b},P,IN,100,2027-12-31\n",
-    )
-    message = `"licenses.csv": an id has the invisible character U+200B, on line 3`
-    check_refused(message)
-    expect run_command(command) == CommandResult { exit_code: 2, stderr: "clear-ship: {message}\n" }
+    write_licenses("L,P,IN,100,2027-12-31\nL\u{200b},P,IN,100,2027-12-31\n")
+    message = `"licenses": an id has the invisible character U+200B, on line 3`
+    check_refused(on_record, message)
+    check_refused(no_record, message)
   })
 }
 
 test "the character is named in an answer, a decision and --refile too" with scenarios {
-  with_license(() => {
+  with_licenses(one_license, () => {
     write_manifest("A,P,IN,30,1.00,yes")
     if each(true, false) { _ = clear("A,P,IN,30,1.00,yes", "book") }
     problem = "an id has the invisible character"
-    check_refused("--refile: {problem} U+E0041", "--refile A\u{e0041}")
+    check_refused("{on_record} --refile A\u{e0041}", "--refile: {problem} U+E0041")
 
-    write_file("decisions.csv", "consignment,filing,answer,note\nA\u{1},1,accept,\n")
-    check_refused("\"decisions.csv\": {problem} U+0001, on line 2", "--decisions decisions.csv")
+    write_decisions("A\u{1},1,accept,\n")
+    check_refused("{on_record} --decisions decisions", "\"decisions\": {problem} U+0001, on line 2")
 
-    write_file("answers.csv", "{answers_header}\nA\u{a0}1,accept,0,\n")
-    check_refused("\"answers.csv\": {problem} U+00A0, on line 2")
+    write_answers("A\u{a0}1,accept,0,\n")
+    check_refused(on_record, "\"answers\": {problem} U+00A0, on line 2")
   })
 }
 
@@ -165,9 +143,9 @@ const marked_record = "clear-ship record 1 0000000000000000265 0129577262\n"
   + `{"filed":{"consignment":"C","lin`
 
 fn with_marked_record(scene: fn()) {
-  with_license(() => {
+  with_licenses(one_license, () => {
     write_file("book", marked_record)
-    write_file("licenses.csv", "{licenses_header}\nL\u{200b},P,IN,100,2027-12-31\n")
+    write_licenses("L\u{200b},P,IN,100,2027-12-31\n")
     scene()
   })
 }
@@ -186,8 +164,8 @@ test "ids that the record already has stay usable" with scenarios {
     """
   with_marked_record(() => {
     write_manifest("C,P,IN,80,800.00,yes")
-    write_file("decisions.csv", "consignment,filing,answer,note\nA\u{200e},1,accept,\n")
-    expect run_command("{command} --record book --decisions decisions.csv")
+    write_decisions("A\u{200e},1,accept,\n")
+    expect run_command("{on_record} --decisions decisions")
       == CommandResult { exit_code: 1, stdout }
   })
 }
@@ -195,9 +173,9 @@ test "ids that the record already has stay usable" with scenarios {
 test "a recorded id can be in the manifest, be answered and be filed again" with scenarios {
   with_marked_record(() => {
     write_manifest(" a\u{200e} ,P,IN,30,300.00,yes")
-    write_file("answers.csv", "{answers_header}\nA\u{200e},query,0,\n")
-    write_file("decisions.csv", "consignment,filing,answer,note\nA\u{200e},1,reject,\n")
-    run = run_command("{command} --record book --decisions decisions.csv --refile A\u{200e}")
+    write_answers("A\u{200e},query,0,\n")
+    write_decisions("A\u{200e},1,reject,\n")
+    run = run_command("{on_record} --decisions decisions --refile A\u{200e}")
     expect run.exit_code == 1 and run.stdout.contains("filing 2: queried; holds 30 of L\u{200b}")
   })
 }
@@ -206,41 +184,36 @@ test "the record lets no other id through, not even a license's as a consignment
   (id, code) = each(("B\u{200e}", "200E"), ("A\u{200e}\u{200e}", "200E"), ("L\u{200b}", "200B"))
   with_marked_record(() => {
     write_manifest("{id},P,IN,30,300.00,yes")
-    check_refused("\"manifest.csv\": an id has the invisible character U+{code}, on line 2")
+    check_refused(on_record, "\"manifest\": an id has the invisible character U+{code}, on line 2")
   })
 }
 
 // ## Repeated options
 
-fn check_repeat_refused(options: Str, name: Str) {
-  before = (read_file("book"), read_file("c"))
-  run = run_command("manifest.csv licenses.csv {options}")
-  expect run.exit_code == 2 and run.stdout == "" and run.stderr.contains("{name} was given twice")
-  expect (read_file("book"), read_file("c")) == before
-}
-
 test "a second --decisions doesn't drop the first" with scenarios {
-  with_license(() => {
+  with_licenses(one_license, () => {
     write_manifest("A,P,IN,30,1.00,yes\nB,P,IN,60,1.00,yes")
-    write_file("answers.csv", "{answers_header}\nA,query,0,\nB,query,0,\n")
-    expect run_command("{command} --record book").exit_code == 1
-    write_file("monday.csv", "consignment,filing,answer,note\nA,1,accept,\n")
-    write_file("tuesday.csv", "consignment,filing,answer,note\nB,1,accept,\n")
-    options = "--record book --decisions monday.csv --decisions tuesday.csv"
-    check_repeat_refused(options, "--decisions")
+    write_answers("A,query,0,\nB,query,0,\n")
+    expect run_command(on_record).exit_code == 1
+    write_file("monday", "consignment,filing,answer,note\nA,1,accept,\n")
+    write_file("tuesday", "consignment,filing,answer,note\nB,1,accept,\n")
+    check_refused(
+      "{on_record} --decisions monday --decisions tuesday",
+      "--decisions was given twice (see --help)",
+    )
   })
 }
 
 test "a second --record doesn't drop the first" with scenarios {
-  with_license(() => {
+  with_licenses(one_license, () => {
     _ = clear("B,P,IN,60,1.00,yes", "c")
     write_manifest("C,P,IN,70,1.00,yes")
-    check_repeat_refused("--record c --record book", "--record")
+    check_refused("{no_record} --record c --record book", "--record was given twice (see --help)")
   })
 }
 
 test "no option but --refile can be given twice, even with the same value" with scenarios {
-  with_license(() => {
+  with_licenses(one_license, () => {
     write_manifest("A,P,IN,30,1.00,yes")
     for option in [
       "--date 2027-03-01",
@@ -248,28 +221,30 @@ test "no option but --refile can be given twice, even with the same value" with 
       "--jobs 1",
       "--timeout 1s",
       "--deadline 1s",
-      "--answers answers.csv",
+      "--answers answers",
       "--seed 1",
       "--record book",
     ] {
-      check_repeat_refused("{option} {option}", option.cut(' ').0)
+      name = option.cut(' ').0
+      check_refused("manifest licenses {option} {option}", "{name} was given twice (see --help)")
     }
 
-    check_repeat_refused("-j 1 --jobs=1", "--jobs")
-    expect run_command("{command} --record book --refile A --refile A").exit_code == 0
+    check_refused("{no_record} -j 1 --jobs=1", "--jobs was given twice (see --help)")
+    expect run_command("{on_record} --refile A --refile A").exit_code == 0
 
-    write_file("--merge", read_file("licenses.csv") else "")
-    expect run_command("--merge --answers answers.csv -- manifest.csv --merge").exit_code == 0
+    write_file("--merge", read_file("licenses") else "")
+    expect run_command("--merge --answers answers -- manifest --merge").exit_code == 0
   })
 }
 
 // ## Values
 
 test "a value of 1.200 isn't declared as 1.20" with scenarios {
-  with_license(() => {
+  with_licenses(one_license, () => {
     write_manifest("A,P,IN,30,1.200,yes")
     check_refused(
-      `"manifest.csv": value: must be a number with at most 2 decimal places, on line 2`
+      on_record,
+      `"manifest": value: must be a number with at most 2 decimal places, on line 2`,
     )
   })
 }
@@ -295,8 +270,8 @@ test "values, ids and cells that are only close to those mistakes still clear" w
     L             100        60           0         40  2027-12-31
 
     """
-  with_license(() => {
-    write_file("manifest.csv", manifest)
-    expect run_command(command) == CommandResult { exit_code: 0, stdout }
+  with_licenses(one_license, () => {
+    write_file("manifest", manifest)
+    expect run_command("{no_record} -j 1") == CommandResult { exit_code: 0, stdout }
   })
 }
