@@ -1,8 +1,7 @@
-// Several days of runs on one record, with the exact report of each. The owner gave these cases.
+// Several days of runs on one record, with the exact report of each.
 import server/scenarios { CommandResult, run_command }
 import ./runs {
-  check_refused, on_record, with_licenses, write_answers, write_decisions, write_licenses,
-  write_manifest,
+  on_record, with_licenses, write_answers, write_decisions, write_licenses, write_manifest,
 }
 
 const first_ship = """
@@ -15,12 +14,14 @@ const first_ship = """
 
   """
 
-const corrected_ship = first_ship.replace("50,45.00", "50,450.00")
+pub const corrected_ship = first_ship.replace("50,45.00", "50,450.00")
 const second_ship = "BL-9,0406.90,NZ,100,800.00,yes\n"
 
 const june = "JUN,0406.90,CH;NZ,600,2027-06-30\n"
 const march = "MAR,0406.90,CH;NZ,400,2027-03-31\n"
-const amended = "SEP,0406.90,CH;NZ,500,2027-09-30\n" + june.replace("600", "650") + march
+
+pub const amended_licenses =
+  "SEP,0406.90,CH;NZ,500,2027-09-30\n" + june.replace("600", "650") + march
 
 const daily = "{on_record} -j 1"
 
@@ -143,31 +144,11 @@ fn day_of_refiling() {
 
 fn day_of_the_second_ship() {
   write_manifest(second_ship)
-  write_licenses(amended)
+  write_licenses(amended_licenses)
   write_answers("")
   write_decisions("BL-1,1,reject,no invoice\nBL-3,1,reject,\n")
   expect run_command("{daily} --date 2027-04-05 --decisions decisions")
     == CommandResult { exit_code: 0, stdout: second_ship_report }
-}
-
-fn day_of_mistakes() {
-  command = "{daily} --date 2027-04-06"
-  write_licenses(amended.replace("650", "649"))
-  write_decisions("BL-3,2,reject,too late\n")
-  check_refused(
-    "{command} --decisions decisions",
-    "license JUN is for 649, but accepted and open filings have 650 of it",
-  )
-
-  write_licenses(amended)
-  write_decisions("BL-3,2,reject,too late\nBL-2,1,reject,\n")
-  check_refused(
-    "{command} --decisions decisions",
-    "--decisions contradicts filing 1 of BL-2, which was accepted",
-  )
-
-  write_manifest(corrected_ship.replace("650,", "640,"))
-  check_refused(command, "the lines of BL-4 have changed, but its filing was accepted")
 }
 
 fn last_day() {
@@ -177,13 +158,15 @@ fn last_day() {
     == CommandResult { exit_code: 0, stdout: last_report }
 }
 
-test "two ships are cleared over several days" with scenarios {
+// Clears most of the first ship, and then the second. That uses up JUN, and leaves BL-3 open.
+pub fn after_the_second_ship(scene: fn()) {
   with_licenses(june + march, () => {
     first_day()
     day_with_nothing_new()
     day_of_refiling()
     day_of_the_second_ship()
-    day_of_mistakes()
-    last_day()
+    scene()
   })
 }
+
+test "two ships are cleared over several days" with scenarios { after_the_second_ship(last_day) }

@@ -1,6 +1,6 @@
-// Runs with and without --merge, with the exact report of each. The owner gave most of these cases.
+// Runs with and without --merge, with the exact report of each.
 import server/scenarios { CommandResult, run_command }
-import ./runs { check_refused, no_record, on_record, with_licenses, write_answers, write_manifest }
+import ./runs { no_record, on_record, with_licenses, write_answers, write_manifest }
 
 const licenses = """
   DAIRY-JUN,0406.90;0405.10,CH;NZ,600,2027-06-30
@@ -95,26 +95,6 @@ test "a merged line may be split, or be short" with scenarios {
     write_manifest(plentiful)
     expect run_command("{no_record} -j 1 --merge")
       == CommandResult { exit_code: 1, stdout: split_report }
-  })
-}
-
-const too_large = """
-  BL-1,0902.30,IN,1,1.00,no
-  BL-2,0902.30,IN,9223372036854775807,1.00,no
-  BL-2,0902.30,IN,1,1.00,no
-
-  """
-
-test "a sum that's too large is refused with --merge, and the record is left alone" with scenarios {
-  message = "the rows of BL-2 can't be merged, as a quantity or a value would be too large"
-  with_licenses(licenses, () => {
-    write_manifest(too_large)
-    check_refused("{no_record} --merge", message)
-    check_refused("{on_record} --merge", message)
-
-    expect run_command(on_record).exit_code == 0
-    check_refused("{on_record} --merge", message)
-    expect run_command(on_record).stdout.contains("Filed 0 in this run.\n")
   })
 }
 

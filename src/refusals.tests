@@ -1,9 +1,12 @@
-// Mistakes in what a run is given, which have to refuse it. The owner gave the first case of each.
+// The runs that have to be refused, beside some that come close and have to go ahead.
 import sim
-import server/scenarios { CommandResult, read_file, run_command, write_file }
+import server/scenarios {
+  CommandResult, DiskFault, read_file, run_command, set_disk_fault, start_command, wait, write_file,
+}
+import ./days { after_the_second_ship, amended_licenses, corrected_ship }
 import ./runs {
-  check_refused, licenses_header, manifest_header, no_record, on_record, with_licenses,
-  write_answers, write_decisions, write_licenses, write_manifest,
+  check_refused, licenses_header, manifest_header, no_record, on_record, run_refused, slow_answers,
+  with_licenses, with_sample, write_answers, write_decisions, write_licenses, write_manifest,
 }
 
 const one_license = "L,P,IN,100,2027-12-31\n"
@@ -15,7 +18,135 @@ fn clear(rows: Str, record: Str) -> Text {
   read_file(record) else panic("the run made a record")
 }
 
-// ## Joined records
+// ## Files and options
+
+test "a bad file or option is refused before anything is filed" with scenarios {
+  with_sample(() => {
+    check_refused("manifest x", `"x": no such file or folder`)
+    check_refused("licenses manifest", `"licenses": the header has no consignment column`)
+    for options in ["-j 0", "--timeout 0s", "--date 2027-02-30", "--answers answers --seed 1"] {
+      _ = run_refused("manifest licenses {options}")
+    }
+  })
+}
+
+test "--refile needs a record, and an id in the manifest" with scenarios {
+  with_sample(() => {
+    check_refused("{on_record} --refile BL-9", "--refile names BL-9, which isn't in the manifest")
+    check_refused("manifest licenses --refile BL-101", "--refile needs --record (see --help)")
+  })
+}
+
+test "--decisions needs a record, and doesn't create one" with scenarios {
+  with_sample(() => {
+    check_refused(
+      "{on_record} --decisions decisions",
+      "--decisions names filing 1 of BL-102, which isn't in the record",
+    )
+    check_refused(
+      "manifest licenses --decisions decisions",
+      "--decisions needs --record (see --help)",
+    )
+  })
+}
+
+test "a second --decisions doesn't drop the first" with scenarios {
+  with_licenses(one_license, () => {
+    write_manifest("A,P,IN,30,1.00,yes\nB,P,IN,60,1.00,yes")
+    write_answers("A,query,0,\nB,query,0,\n")
+    expect run_command(on_record).exit_code == 1
+    write_file("monday", "consignment,filing,answer,note\nA,1,accept,\n")
+    write_file("tuesday", "consignment,filing,answer,note\nB,1,accept,\n")
+    check_refused(
+      "{on_record} --decisions monday --decisions tuesday",
+      "--decisions was given twice (see --help)",
+    )
+  })
+}
+
+test "a second --record doesn't drop the first" with scenarios {
+  with_licenses(one_license, () => {
+    _ = clear("B,P,IN,60,1.00,yes", "c")
+    write_manifest("C,P,IN,70,1.00,yes")
+    check_refused("{no_record} --record c --record book", "--record was given twice (see --help)")
+  })
+}
+
+test "no option but --refile can be given twice, even with the same value" with scenarios {
+  with_licenses(one_license, () => {
+    write_manifest("A,P,IN,30,1.00,yes")
+    for option in [
+      "--date 2027-03-01",
+      "--merge",
+      "--jobs 1",
+      "--timeout 1s",
+      "--deadline 1s",
+      "--answers answers",
+      "--seed 1",
+      "--record book",
+    ] {
+      name = option.cut(' ').0
+      check_refused("manifest licenses {option} {option}", "{name} was given twice (see --help)")
+    }
+
+    check_refused("{no_record} -j 1 --jobs=1", "--jobs was given twice (see --help)")
+    expect run_command("{on_record} --refile A --refile A").exit_code == 0
+
+    write_file("--merge", read_file("licenses") else "")
+    expect run_command("--merge --answers answers -- manifest --merge").exit_code == 0
+  })
+}
+
+// ## What goes against the record
+
+// The decision on BL-3 is a good one, and mustn't be saved either.
+test "a license that's too small, a wrong decision or a changed consignment is refused"
+    with scenarios {
+  command = "{on_record} --date 2027-04-06"
+  after_the_second_ship(() => {
+    write_licenses(amended_licenses.replace("650", "649"))
+    write_decisions("BL-3,2,reject,too late\n")
+    check_refused(
+      "{command} --decisions decisions",
+      "license JUN is for 649, but accepted and open filings have 650 of it",
+    )
+
+    write_licenses(amended_licenses)
+    write_decisions("BL-3,2,reject,too late\nBL-2,1,reject,\n")
+    check_refused(
+      "{command} --decisions decisions",
+      "--decisions contradicts filing 1 of BL-2, which was accepted",
+    )
+
+    write_manifest(corrected_ship.replace("650,", "640,"))
+    check_refused(command, "the lines of BL-4 have changed, but its filing was accepted")
+  })
+}
+
+// ## Records that can't be used
+
+test "a record that's in use, damaged or no record at all is refused, and is left alone"
+    with scenarios {
+  with_sample(() => {
+    write_answers(slow_answers)
+    first = start_command(on_record)
+    wait(2s)
+    check_refused(on_record, `"book": another run is using the record`)
+    expect first.wait_for_exit(1m) == 1
+
+    write_file("book", (read_file("book") else "").replace("BL-102", "BL-112"))
+    check_refused(on_record, `"book": the record is damaged`)
+    check_refused("manifest licenses --record manifest", `"manifest": it isn't a record of filings`)
+  })
+}
+
+test "a record that can't be written at the start is refused" with scenarios {
+  with_sample(() => {
+    if each(true, false) { expect run_command(on_record).exit_code == 1 }
+    set_disk_fault(each(DiskFault.full, :error))
+    expect run_refused(on_record).contains("book")
+  })
+}
 
 test "a record that has another one joined on is refused" with scenarios {
   with_licenses(one_license, () => {
@@ -188,56 +319,27 @@ test "the record lets no other id through, not even a license's as a consignment
   })
 }
 
-// ## Repeated options
-
-test "a second --decisions doesn't drop the first" with scenarios {
-  with_licenses(one_license, () => {
-    write_manifest("A,P,IN,30,1.00,yes\nB,P,IN,60,1.00,yes")
-    write_answers("A,query,0,\nB,query,0,\n")
-    expect run_command(on_record).exit_code == 1
-    write_file("monday", "consignment,filing,answer,note\nA,1,accept,\n")
-    write_file("tuesday", "consignment,filing,answer,note\nB,1,accept,\n")
-    check_refused(
-      "{on_record} --decisions monday --decisions tuesday",
-      "--decisions was given twice (see --help)",
-    )
-  })
-}
-
-test "a second --record doesn't drop the first" with scenarios {
-  with_licenses(one_license, () => {
-    _ = clear("B,P,IN,60,1.00,yes", "c")
-    write_manifest("C,P,IN,70,1.00,yes")
-    check_refused("{no_record} --record c --record book", "--record was given twice (see --help)")
-  })
-}
-
-test "no option but --refile can be given twice, even with the same value" with scenarios {
-  with_licenses(one_license, () => {
-    write_manifest("A,P,IN,30,1.00,yes")
-    for option in [
-      "--date 2027-03-01",
-      "--merge",
-      "--jobs 1",
-      "--timeout 1s",
-      "--deadline 1s",
-      "--answers answers",
-      "--seed 1",
-      "--record book",
-    ] {
-      name = option.cut(' ').0
-      check_refused("manifest licenses {option} {option}", "{name} was given twice (see --help)")
-    }
-
-    check_refused("{no_record} -j 1 --jobs=1", "--jobs was given twice (see --help)")
-    expect run_command("{on_record} --refile A --refile A").exit_code == 0
-
-    write_file("--merge", read_file("licenses") else "")
-    expect run_command("--merge --answers answers -- manifest --merge").exit_code == 0
-  })
-}
-
 // ## Values
+
+const too_large = """
+  BL-1,0902.30,IN,1,1.00,no
+  BL-2,0902.30,IN,9223372036854775807,1.00,no
+  BL-2,0902.30,IN,1,1.00,no
+
+  """
+
+test "a sum that's too large is refused with --merge, and the record is left alone" with scenarios {
+  message = "the rows of BL-2 can't be merged, as a quantity or a value would be too large"
+  with_licenses(one_license, () => {
+    write_manifest(too_large)
+    check_refused("{no_record} --merge", message)
+    check_refused("{on_record} --merge", message)
+
+    expect run_command(on_record).exit_code == 0
+    check_refused("{on_record} --merge", message)
+    expect run_command(on_record).stdout.contains("Filed 0 in this run.\n")
+  })
+}
 
 test "a value of 1.200 isn't declared as 1.20" with scenarios {
   with_licenses(one_license, () => {

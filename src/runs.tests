@@ -30,10 +30,39 @@ pub fn with_licenses(rows: Str, scene: fn()) {
   })
 }
 
-pub const sample_manifest: Str = embed "../sample/manifest.csv"
+const sample_manifest: Str = embed "../sample/manifest.csv"
 pub const sample_licenses: Str = embed "../sample/licenses.csv"
 const sample_answers: Str = embed "../sample/answers.csv"
 const sample_decisions: Str = embed "../sample/decisions.csv"
+
+pub const sample_report = """
+  Cleared 2 of 6 consignments on 2027-03-01.
+
+  Cleared  Line  Product  Origin  Quantity    Value  License
+  BL-103      1  0406.90  NZ           400  3333.33  DAIRY-MAR
+  BL-103      1  0406.90  NZ           200  1666.67  DAIRY-JUN
+  BL-103      2  0902.30  IN            80   640.00  -
+  BL-106      1  0405.10  NZ            50   310.00  DAIRY-JUN
+
+  Held up  Reason
+  BL-101   rejected (no health certificate)
+  BL-102   queried (please send the invoice); holds 300 of DAIRY-JUN
+  BL-104   line 1, 250 of 0406.90 from NZ: 200 short on DAIRY-MAR, DAIRY-JUN; unanswered filings hold 300
+  BL-105   line 1, 400 of 0201.30 from AR: BEEF-FEB expired on 2027-02-28
+
+  License    Quantity  Accepted  Unanswered  Remaining  Expires
+  DAIRY-JUN       600       250         300         50  2027-06-30
+  DAIRY-MAR       400       400           0          0  2027-03-31
+  BEEF-FEB       1000         0           0       1000  2027-02-28 (expired)
+
+  """
+
+// With these answers, the sample's first filing waits for 20 s. The report has this row if it gives
+// up.
+pub const slow_answers = "BL-101,reject,20000,\n"
+
+pub const unanswered_row =
+  "BL-101   no answer from customs; holds 400 of DAIRY-MAR, 200 of DAIRY-JUN\n"
 
 // Starts with the files in sample/.
 pub fn with_sample(scene: fn()) {
