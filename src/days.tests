@@ -1,8 +1,12 @@
 // Several days of runs on one record, with the exact report of each.
-import server/scenarios { CommandResult, run_command }
+import server/scenarios { CommandResult, run_command, write_file }
 import ./runs {
   on_record, with_licenses, write_answers, write_decisions, write_licenses, write_manifest,
 }
+
+const daily = "{on_record} -j 1"
+
+// ## Two ships
 
 const first_ship = """
   BL-1,0406.90,CH,300,3000.00,yes
@@ -22,8 +26,6 @@ const march = "MAR,0406.90,CH;NZ,400,2027-03-31\n"
 
 pub const amended_licenses =
   "SEP,0406.90,CH;NZ,500,2027-09-30\n" + june.replace("600", "650") + march
-
-const daily = "{on_record} -j 1"
 
 const first_report = """
   Cleared 1 of 5 consignments on 2027-03-01.
@@ -170,3 +172,96 @@ pub fn after_the_second_ship(scene: fn()) {
 }
 
 test "two ships are cleared over several days" with scenarios { after_the_second_ship(last_day) }
+
+// ## After a kill
+
+// X is another ship's. B had no answer yet, and the run was killed as it wrote C.
+const killed_record = [
+  `clear-ship record 1 0000000000000000873 2213130314`,
+  `{"filed":{"consignment":"X","lines":[{"line":{"product":"P","origin":"IN","quantity":10,"value":100.00,"needs_license":true},"parts":[{"license":"L","quantity":10,"value":100.00}]}]}}`,
+  `{"filed":{"consignment":"A","lines":[{"line":{"product":"P","origin":"IN","quantity":30,"value":300.00,"needs_license":true},"parts":[{"license":"L","quantity":30,"value":300.00}]}]}}`,
+  `{"settled":{"consignment":"A","answer":{"rejected":"no invoice"}}}`,
+  `{"filed":{"consignment":"A","lines":[{"line":{"product":"P","origin":"IN","quantity":30,"value":300.00,"needs_license":true},"parts":[{"license":"L","quantity":30,"value":300.00}]}]}}`,
+  `{"settled":{"consignment":"A","answer":{"rejected":"wrong invoice"}}}`,
+  `{"filed":{"consignment":"B","lines":[{"line":{"product":"P","origin":"IN","quantity":50,"value":500.00,"needs_license":true},"parts":[{"license":"L","quantity":50,"value":500.00}]}]}}`,
+  `{"filed":{"consignment":"C","lin`,
+].join("\n")
+
+const resumed_report = """
+  Cleared 1 of 3 consignments on 2027-03-02.
+  Filed 1 in this run.
+
+  Cleared  Line  Product  Origin  Quantity   Value  License
+  C           1  P        IN            20  200.00  L
+
+  Held up  Reason
+  A        filing 2: rejected (wrong invoice)
+  B        interrupted, so ask customs whether it arrived; holds 50 of L
+
+  Still open  Reason
+  X           interrupted, so ask customs whether it arrived; holds 10 of L
+
+  License  Quantity  Accepted  Unanswered  Remaining  Expires
+  L             100        20          60         20  2027-12-31
+
+  """
+
+const short_report = """
+  Cleared 1 of 3 consignments on 2027-03-03.
+  Filed 0 in this run.
+
+  Cleared  Line  Product  Origin  Quantity   Value  License
+  C           1  P        IN            20  200.00  L
+
+  Held up  Reason
+  A        line 1, 30 of P from IN: 10 short on L; unanswered filings hold 60
+  B        interrupted, so ask customs whether it arrived; holds 50 of L
+
+  Still open  Reason
+  X           interrupted, so ask customs whether it arrived; holds 10 of L
+
+  License  Quantity  Accepted  Unanswered  Remaining  Expires
+  L             100        20          60         20  2027-12-31
+
+  """
+
+const refiled_report = """
+  Cleared 1 of 3 consignments on 2027-03-04.
+  Filed 1 in this run.
+
+  Cleared  Line  Product  Origin  Quantity   Value  License
+  C           1  P        IN            20  200.00  L
+
+  Held up  Reason
+  A        filing 2: rejected (wrong invoice)
+  B        filing 2: queried (send the invoice); holds 50 of L
+
+  Still open  Reason
+  X           interrupted, so ask customs whether it arrived; holds 10 of L
+
+  License  Quantity  Accepted  Unanswered  Remaining  Expires
+  L             100        20          60         20  2027-12-31
+
+  """
+
+// Files what the killed run didn't, and then tries A and B again. That leaves B and X open.
+pub fn after_the_killed_run(scene: fn()) {
+  with_licenses("L,P,IN,100,2027-12-31\n", () => {
+    write_file("book", killed_record)
+    write_manifest("A,P,IN,30,300.00,yes\nB,P,IN,50,500.00,yes\nC,P,IN,20,200.00,yes\n")
+    expect run_command("{daily} --date 2027-03-02")
+      == CommandResult { exit_code: 1, stdout: resumed_report }
+    expect run_command("{daily} --date 2027-03-03 --refile A")
+      == CommandResult { exit_code: 1, stdout: short_report }
+
+    write_answers("B,query,0,send the invoice\n")
+    write_decisions("B,1,reject,never arrived\n")
+    expect run_command("{daily} --date 2027-03-04 --decisions decisions --refile B")
+      == CommandResult { exit_code: 1, stdout: refiled_report }
+    scene()
+  })
+}
+
+test "a killed run is carried on, and a filing that never arrived is made again" with scenarios {
+  after_the_killed_run(() => {})
+}

@@ -28,6 +28,85 @@ test "with one job, BL-102 is filed after the rejection and so gets the earlier 
   })
 }
 
+test "a line is split by expiry and then by listing, and gives way to one with no other license"
+    with scenarios {
+  manifest = """
+    BL-1,TEA,IN,4,1.01,yes
+    BL-1,RICE,IN,9,90.00,yes
+    BL-2,BEEF,AR,5,50.00,yes
+    BL-2,TEA,CN,2,8.00,yes
+    BL-3,RICE,IN,1,10.00,yes
+
+    """
+  licenses = """
+    LATE,TEA,IN,100,2027-09-30
+    TIE-B,TEA,IN,1,2027-06-30
+    TIE-A,TEA,IN,1,2027-06-30
+    TODAY,TEA;RICE,IN,10,2027-03-31
+    OLD,BEEF,AR,50,2027-03-30
+
+    """
+  stdout = """
+    Cleared 1 of 3 consignments on 2027-03-31.
+
+    Cleared  Line  Product  Origin  Quantity  Value  License
+    BL-1        1  TEA      IN             1   0.26  TODAY
+    BL-1        1  TEA      IN             1   0.25  TIE-B
+    BL-1        1  TEA      IN             1   0.25  TIE-A
+    BL-1        1  TEA      IN             1   0.25  LATE
+    BL-1        2  RICE     IN             9  90.00  TODAY
+
+    Held up  Reason
+    BL-2     line 1, 5 of BEEF from AR: OLD expired on 2027-03-30
+    BL-2     line 2, 2 of TEA from CN: no license covers it
+    BL-3     line 1, 1 of RICE from IN: 1 short on TODAY
+
+    License  Quantity  Accepted  Unanswered  Remaining  Expires
+    LATE          100         1           0         99  2027-09-30
+    TIE-B           1         1           0          0  2027-06-30
+    TIE-A           1         1           0          0  2027-06-30
+    TODAY          10        10           0          0  2027-03-31
+    OLD            50         0           0         50  2027-03-30 (expired)
+
+    """
+  with_licenses(licenses, () => {
+    write_manifest(manifest)
+    expect run_command("{no_record} --date 2027-03-31 -j 1")
+      == CommandResult { exit_code: 1, stdout }
+  })
+}
+
+test "what a rejection gives back goes to each waiting consignment that fits, in order"
+    with scenarios {
+  manifest = """
+    A,P,IN,100,1000.00,yes
+    B,P,IN,60,600.00,yes
+    C,P,IN,50,500.00,yes
+    D,P,IN,40,400.00,yes
+
+    """
+  stdout = """
+    Cleared 1 of 4 consignments on 2027-03-01.
+
+    Cleared  Line  Product  Origin  Quantity   Value  License
+    B           1  P        IN            60  600.00  L
+
+    Held up  Reason
+    A        rejected (wrong origin)
+    C        line 1, 50 of P from IN: 50 short on L; unanswered filings hold 40
+    D        queried (send the invoice); holds 40 of L
+
+    License  Quantity  Accepted  Unanswered  Remaining  Expires
+    L             100        60          40          0  2027-12-31
+
+    """
+  with_licenses("L,P,IN,100,2027-12-31\n", () => {
+    write_manifest(manifest)
+    write_answers("A,reject,300,wrong origin\nB,accept,200,\nD,query,100,send the invoice\n")
+    expect run_command(no_record) == CommandResult { exit_code: 1, stdout }
+  })
+}
+
 test "the date decides which licenses are good, and a clear ship exits with 0" with scenarios {
   with_sample(() => {
     write_manifest("B,0201.30,UY,1000,1,yes\n")
@@ -42,6 +121,28 @@ test "a rejection that comes too late gives nothing back" with scenarios {
     write_answers(slow_answers)
     run = run_command("{no_record} {each("--timeout", "--deadline")} 5s")
     expect run.exit_code == 1 and run.stdout.contains(unanswered_row)
+  })
+}
+
+test "the deadline leaves a filing unanswered, and those behind it unfiled" with scenarios {
+  stdout = """
+    Cleared 1 of 3 consignments on 2027-03-01.
+
+    Cleared  Line  Product  Origin  Quantity   Value  License
+    A           1  P        IN            10  100.00  L
+
+    Held up  Reason
+    B        no answer from customs; holds 20 of L
+    C        the run ended before it was filed
+
+    License  Quantity  Accepted  Unanswered  Remaining  Expires
+    L             100        10          20         70  2027-12-31
+
+    """
+  with_licenses("L,P,IN,100,2027-12-31\n", () => {
+    write_manifest("A,P,IN,10,100.00,yes\nB,P,IN,20,200.00,yes\nC,P,IN,5,50.00,yes\n")
+    write_answers("B,reject,20000,too late\n")
+    expect run_command("{no_record} -j 1 --deadline 2s") == CommandResult { exit_code: 1, stdout }
   })
 }
 

@@ -3,7 +3,7 @@ import sim
 import server/scenarios {
   CommandResult, DiskFault, read_file, run_command, set_disk_fault, start_command, wait, write_file,
 }
-import ./days { after_the_second_ship, amended_licenses, corrected_ship }
+import ./days { after_the_killed_run, after_the_second_ship, amended_licenses, corrected_ship }
 import ./runs {
   check_refused, licenses_header, manifest_header, no_record, on_record, run_refused, slow_answers,
   with_licenses, with_sample, write_answers, write_decisions, write_licenses, write_manifest,
@@ -120,6 +120,17 @@ test "a license that's too small, a wrong decision or a changed consignment is r
 
     write_manifest(corrected_ship.replace("650,", "640,"))
     check_refused(command, "the lines of BL-4 have changed, but its filing was accepted")
+  })
+}
+
+test "a decision can't be about a filing that this run would make" with scenarios {
+  with_licenses(one_license, () => {
+    write_manifest("BL-1,P,IN,30,300.00,yes\n")
+    write_decisions("BL-1,1,accept,\n")
+    check_refused(
+      "{on_record} -j 1 --decisions decisions",
+      "--decisions names filing 1 of BL-1, which isn't in the record",
+    )
   })
 }
 
@@ -262,6 +273,17 @@ test "the character is named in an answer, a decision and --refile too" with sce
 
     write_answers("A\u{a0}1,accept,0,\n")
     check_refused(on_record, "\"answers\": {problem} U+00A0, on line 2")
+  })
+}
+
+test "a good decision isn't saved if --refile has such a character" with scenarios {
+  after_the_killed_run(() => {
+    write_answers("")
+    write_decisions("X,1,reject,never arrived\n")
+    check_refused(
+      "{on_record} --date 2027-03-05 -j 1 --decisions decisions --refile A\u{200b}",
+      "--refile: an id has the invisible character U+200B",
+    )
   })
 }
 
