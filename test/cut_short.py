@@ -8,22 +8,17 @@ import signal
 import subprocess
 import time
 
+from helpers import ANSWERS_HEADER, LICENSES_HEADER, MANIFEST_HEADER, restore_signals, write
+
 CONSIGNMENTS, LICENSES = 5_000, 5_000
 
-with open("manifest", "w") as file:
-    print("consignment,product,origin,quantity,value,needs_license", file=file)
-    for number in range(CONSIGNMENTS):
-        print(f"C{number},TEA,IN,1,1.00,yes", file=file)
+write("manifest", MANIFEST_HEADER, (f"C{number},TEA,IN,1,1.00,yes" for number in range(CONSIGNMENTS)))
 
 # With so many licenses to choose from, nearly all of the run is spent choosing.
-with open("licenses", "w") as file:
-    print("license,products,origins,quantity,expires", file=file)
-    for number in range(LICENSES):
-        print(f"L{number},TEA,IN,1,9999-12-31", file=file)
+write("licenses", LICENSES_HEADER, (f"L{number},TEA,IN,1,9999-12-31" for number in range(LICENSES)))
 
 # Customs accepts all that it gets at once, so whatever was sent is cleared.
-with open("answers", "w") as file:
-    print("consignment,answer,delay_ms,note", file=file)
+write("answers", ANSWERS_HEADER, [])
 
 command = [os.environ["PROGRAM"], *"manifest licenses --answers answers --date 2027-03-01".split()]
 
@@ -37,12 +32,6 @@ def check(report):
         assert row.endswith("  the run ended before it was filed"), row
 
     assert sum(int(row.split()[4]) for row in tables["License"]) == LICENSES - len(cleared)
-
-
-def restore_signals():
-    """A program that's started in the background or by nohup inherits these as ignored."""
-    for number in [signal.SIGINT, signal.SIGHUP]:
-        signal.signal(number, signal.SIG_DFL)
 
 
 def start(*options):

@@ -3,16 +3,12 @@
 import os
 import subprocess
 
+from helpers import ANSWERS_HEADER, LICENSES_HEADER, MANIFEST_HEADER, write
+
 ROWS = 100_000
 
-
-def write(path, header, rows):
-    with open(path, "w") as file:
-        print(header, *rows, sep="\n", file=file)
-
-
-write("licenses", "license,products,origins,quantity,expires", [f"L,P0;P1,IN,{2 * ROWS},9999-12-31"])
-write("answers", "consignment,answer,delay_ms,note", [])
+write("licenses", LICENSES_HEADER, [f"L,P0;P1,IN,{2 * ROWS},9999-12-31"])
+write("answers", ANSWERS_HEADER, [])
 
 
 def clear(record, *options):
@@ -29,7 +25,7 @@ def check(consignments, products):
     """Each consignment's rows are spread over the whole manifest, and its products take turns."""
     write(
         "manifest",
-        "consignment,product,origin,quantity,value,needs_license",
+        MANIFEST_HEADER,
         (f"C{row % consignments},P{row // consignments % products},IN,2,0.50,yes" for row in range(ROWS)),
     )
     each = ROWS // consignments // products

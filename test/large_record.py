@@ -5,22 +5,18 @@ import resource
 import subprocess
 import time
 
+from helpers import ANSWERS_HEADER, DECISIONS_HEADER, LICENSES_HEADER, MANIFEST_HEADER, write
+
 CONSIGNMENTS, LINES_EACH, LICENSES = 25_000, 4, 200
 INTERRUPTED = "interrupted, so ask customs whether it arrived; holds "
 
 # The licenses have just enough for two ships, so a filing that's counted twice makes one short.
 QUOTA = 2 * CONSIGNMENTS * LINES_EACH // LICENSES
 
-
-def write(path, header, rows):
-    with open(path, "w") as file:
-        print(header, *rows, sep="\n", file=file)
-
-
 for ship in "AB":
     write(
         ship,
-        "consignment,product,origin,quantity,value,needs_license",
+        MANIFEST_HEADER,
         (
             f"{ship}{line // LINES_EACH},P{line % LICENSES},IN,1,1.00,yes"
             for line in range(CONSIGNMENTS * LINES_EACH)
@@ -29,12 +25,11 @@ for ship in "AB":
 
 write(
     "licenses",
-    "license,products,origins,quantity,expires",
+    LICENSES_HEADER,
     (f"L{number},P{number},IN,{QUOTA},9999-12-31" for number in range(LICENSES)),
 )
-ANSWERS = "consignment,answer,delay_ms,note"
-write("at-once", ANSWERS, [])
-write("first-is-slow", ANSWERS, ["A0,accept,100000,"])
+write("at-once", ANSWERS_HEADER, [])
+write("first-is-slow", ANSWERS_HEADER, ["A0,accept,100000,"])
 
 
 def command(ship, *options, answers="at-once"):
@@ -97,7 +92,7 @@ assert filed_first + filed_next == CONSIGNMENTS
 interrupted += [row.split()[0] for row in tables.get("Held", [])]
 
 # Once customs has answered for those too, the licenses are used up exactly.
-write("decisions", "consignment,filing,answer,note", (f"{name},1,accept," for name in interrupted))
+write("decisions", DECISIONS_HEADER, (f"{name},1,accept," for name in interrupted))
 last = run(command("A", "--decisions", "decisions"))
 cleared, filed, tables = read_report(last.stdout)
 assert (last.returncode, cleared, filed) == (0, CONSIGNMENTS, 0) and "Still" not in tables

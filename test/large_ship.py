@@ -7,6 +7,8 @@ import subprocess
 from collections import Counter, defaultdict, namedtuple
 from itertools import combinations
 
+from helpers import ANSWERS_HEADER, LICENSES_HEADER, MANIFEST_HEADER, write
+
 CONSIGNMENTS, LINES_EACH, LICENSES, PRODUCTS = 25_000, 4, 1_000, 200
 TODAY = "2027-03-03"
 
@@ -41,21 +43,19 @@ lines = {
     for at in range(LINES_EACH)
 }
 
-with open("licenses", "w") as file:
-    print("license,products,origins,quantity,expires", file=file)
-    for name, (products, *rest) in licenses.items():
-        print(name, ";".join(products), *rest, sep=",", file=file)
 
-with open("manifest", "w") as file:
-    print("consignment,product,origin,quantity,value,needs_license", file=file)
-    for (name, _), line in lines.items():
-        value, needs = f"{line.cents / 100:.2f}", "yes" if line.needs_license else "no"
-        print(name, line.product, line.origin, line.quantity, value, needs, sep=",", file=file)
+def license_row(name, license):
+    return f"{name},{';'.join(license.products)},{license.origin},{license.quantity},{license.expires}"
 
-with open("no-rejections", "w") as file:
-    print("consignment,answer,delay_ms,note", file=file)
-    for number in range(0, CONSIGNMENTS, 10):
-        print(f"C{number},query,0,why?", file=file)
+
+def manifest_row(name, line):
+    value, needs = f"{line.cents / 100:.2f}", "yes" if line.needs_license else "no"
+    return f"{name},{line.product},{line.origin},{line.quantity},{value},{needs}"
+
+
+write("licenses", LICENSES_HEADER, (license_row(name, license) for name, license in licenses.items()))
+write("manifest", MANIFEST_HEADER, (manifest_row(name, line) for (name, _), line in lines.items()))
+write("no-rejections", ANSWERS_HEADER, (f"C{number},query,0,why?" for number in range(0, CONSIGNMENTS, 10)))
 
 # The licenses for each product and origin, soonest expiry first, and then as they're listed.
 covering = defaultdict(list)

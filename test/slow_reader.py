@@ -5,26 +5,15 @@ import signal
 import subprocess
 import time
 
-with open("manifest", "w") as file:
-    print("consignment,product,origin,quantity,value,needs_license", file=file)
-    for number in range(30_000):
-        print(f"C{number},TEA,IN,1,1.00,yes", file=file)
+from helpers import ANSWERS_HEADER, LICENSES_HEADER, MANIFEST_HEADER, restore_signals, write
 
-with open("licenses", "w") as file:
-    print("license,products,origins,quantity,expires\nL,TEA,IN,30000,9999-12-31", file=file)
-
-with open("answers", "w") as file:
-    print("consignment,answer,delay_ms,note", file=file)
+write("manifest", MANIFEST_HEADER, (f"C{number},TEA,IN,1,1.00,yes" for number in range(30_000)))
+write("licenses", LICENSES_HEADER, ["L,TEA,IN,30000,9999-12-31"])
+write("answers", ANSWERS_HEADER, [])
 
 command = [os.environ["PROGRAM"], *"manifest licenses --answers answers --date 2027-03-01".split()]
 report = subprocess.run(command, stdout=subprocess.PIPE, check=True, timeout=60).stdout
 assert len(report) > 2**20, "the report has to be too long to fit in a pipe"
-
-
-def restore_signals():
-    """A program that's started in the background or by nohup inherits these as ignored."""
-    for number in [signal.SIGINT, signal.SIGHUP]:
-        signal.signal(number, signal.SIG_DFL)
 
 
 def start_reporting():
