@@ -47,10 +47,12 @@ fn Shortage.may_be_over(self, free: [Quantity]) -> Bool {
 }
 
 type Progress = untried | short(Shortage) | filed
-data Entry { consignment: Consignment, progress: Progress = :untried }
 
-// Says that the entry's progress is true to the ledger.
-spec fn Entry.is_accurate(self, ledger: Ledger) -> Bool {
+// A consignment that this run is to file, and how far it has come.
+data Candidate { consignment: Consignment, progress: Progress = :untried }
+
+// Says that the candidate's progress is true to the ledger.
+spec fn Candidate.is_accurate(self, ledger: Ledger) -> Bool {
   match @progress {
     :untried => true
     :short(shortage) => every placement: Placement {
@@ -79,20 +81,24 @@ spec fn only_gained_filings(before: Ledger, after: Ledger) -> Bool {
 
 pub type Backlog {
   pub readonly ledger: Ledger,
-  entries: List<Entry>,
+  candidates: List<Candidate>,
   cursor: Size = 0,
   in_flight: Size = 0,
 }
-  claim every entry in @entries { entry.is_accurate(@ledger) }
-  // No entry before the cursor can be filed until there's a rejection.
-  claim every at, entry in @entries { at >= @cursor or not is_ready(entry.consignment, @ledger) }
+  claim every candidate in @candidates { candidate.is_accurate(@ledger) }
+  // No candidate before the cursor can be filed until there's a rejection.
+  claim every at, candidate in @candidates {
+    at >= @cursor or not is_ready(candidate.consignment, @ledger)
+  }
 
-pub spec fn Backlog.manifest(self) -> [Consignment] { @entries.map(entry => entry.consignment) }
+pub spec fn Backlog.manifest(self) -> [Consignment] {
+  @candidates.map(candidate => candidate.consignment)
+}
 
 pub fn Backlog.new(consignments: [Consignment], take ledger: Ledger) -> Backlog {
   claim result.manifest() == consignments and identical(result.ledger, ledger)
 
-  Backlog { ledger, entries: consignments.map(consignment => Entry { consignment }) }
+  Backlog { ledger, candidates: consignments.map(consignment => Candidate { consignment }) }
 }
 
 pub spec fn Backlog.first_ready(self) -> Consignment? {
@@ -121,11 +127,11 @@ pub fn Backlog.next(edit self) -> Step? {
       and declaration.lines.map(split => split.line) == first.lines
   }
 
-  while @cursor < @entries.size {
+  while @cursor < @candidates.size {
     invariant identical(@ledger, old @ledger) and @manifest() == (old self).manifest()
 
     @cursor += 1
-    if @entries[@cursor - 1].reserve(edit @ledger) is some(declaration) {
+    if @candidates[@cursor - 1].reserve(edit @ledger) is some(declaration) {
       proof filing_readies_nothing(old @ledger, @ledger)
       @in_flight += 1
       return :send(declaration)
@@ -135,7 +141,7 @@ pub fn Backlog.next(edit self) -> Step? {
   if @in_flight == 0 { :stop } else { none }
 }
 
-fn Entry.reserve(edit self, edit ledger: Ledger) -> Declaration? {
+fn Candidate.reserve(edit self, edit ledger: Ledger) -> Declaration? {
   proved require @is_accurate(ledger)
   claim @is_accurate(ledger) and @consignment == old @consignment
   claim (result is not none) == is_ready(@consignment, old ledger)
@@ -193,7 +199,7 @@ pub fn Backlog.settle(edit self, consignment: Str, answer: Answer?) {
 
   @in_flight -= 1
   given = answer else return
-  @ledger.record(consignment, given)
+  @ledger.enter_answer(consignment, given)
   if given is :rejected(_) { @cursor = 0 }
 }
 

@@ -306,7 +306,7 @@ pub fn Ledger.reserve(edit self, consignment: Consignment) -> Reservation {
 }
 
 // Enters the answer to a filing. A rejection gives back what the filing drew.
-pub fn Ledger.record(edit self, consignment: Str, answer: Answer) {
+pub fn Ledger.enter_answer(edit self, consignment: Str, answer: Answer) {
   require @filings.get(consignment) is some(open) and open.answer is none
   claim identical(@licenses, old @licenses) and @today == old @today
   claim @filings.get(consignment) is some(filed) and filed.answer == answer

@@ -43,14 +43,14 @@ test "a rejection gives each license back its own part" {
   var ledger = Ledger([license_for("K", ["CHEESE"], 10), license_for("L", ["CHEESE"], 10)], today)
   expect ledger.file("A", [line_of("CHEESE", 4)]) == "4 on K"
   expect ledger.file("B", [line_of("CHEESE", 9)]) == "6 on K, 3 on L"
-  ledger.record("B", :rejected(""))
+  ledger.enter_answer("B", :rejected(""))
   expect ledger.free == [6, 10]
 }
 
 test "an acceptance or a query gives nothing back" {
   var ledger = Ledger([license_for("L", ["CHEESE"], 10)], today)
   expect ledger.file("A", [line_of("CHEESE", 10)]) == "10 on L"
-  ledger.record("A", each(Answer.accepted, :queried("")))
+  ledger.enter_answer("A", each(Answer.accepted, :queried("")))
   expect ledger.file("B", [line_of("CHEESE", 1)]) is none
 }
 
@@ -60,9 +60,9 @@ test "a resumed ledger counts accepted and open filings, even on a license that 
     expect earlier.file(id, [line_of("CHEESE", 10)]) == "10 on L"
   }
 
-  earlier.record("ACCEPTED", :accepted)
-  earlier.record("QUERIED", :queried(""))
-  earlier.record("REJECTED", :rejected(""))
+  earlier.enter_answer("ACCEPTED", :accepted)
+  earlier.enter_answer("QUERIED", :queried(""))
+  earlier.enter_answer("REJECTED", :rejected(""))
   expect Ledger.resume([license_for("L", ["BEEF"], 30, -1)], today, earlier.filings).free == [0]
   expect Ledger.resume([license_for("L", ["CHEESE"], 29)], today, earlier.filings) fails TooSmall {
     license: "L",

@@ -7,9 +7,9 @@ test "each consignment is shown as cleared or with what holds it up" {
   consignments = cheese_consignments([30, 20, 10, 5, 50, 1])
   var ledger = Ledger([license_for("K", ["CHEESE"], 10), license_for("L", ["CHEESE"], 90)], today)
   for consignment in consignments[..4] { expect ledger.reserve(consignment) is :made(_) }
-  ledger.record("C0", :accepted)
-  ledger.record("C1", :queried("Which cheese?"))
-  ledger.record("C3", :rejected(""))
+  ledger.enter_answer("C0", :accepted)
+  ledger.enter_answer("C1", :queried("Which cheese?"))
+  ledger.enter_answer("C3", :rejected(""))
 
   expect render(consignments, ledger) == """
     Cleared 1 of 6 consignments on 2027-03-01.
@@ -59,7 +59,7 @@ test "a queried filing of goods that need no license holds nothing" {
   consignment = Consignment { id: "A", lines: [Line { ..line_of("TEA", 1), needs_license: false }] }
   var ledger = Ledger([], today)
   expect ledger.reserve(consignment) is :made(_)
-  ledger.record("A", :queried(""))
+  ledger.enter_answer("A", :queried(""))
   expect held_table([consignment], ledger, Totals {}) == "\nHeld up  Reason\nA        queried\n"
 }
 
