@@ -223,9 +223,8 @@ with Fs, Disk, FileInfo, FileControl = FakeDisk.new()
 
 fn new_record() -> Record {
   record.create("book")
-  (book, _) = record.open("book")
-  book.begin()
-  book
+  (locked, _) = record.open("book")
+  locked.begin()
 }
 
 // Returns the ledger, and whether the record could be written to the end.

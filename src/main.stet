@@ -16,7 +16,7 @@ import ./history { History }
 import ./input
 import ./ledger { Ledger }
 import ./merging { merge_manifest }
-import ./record { Record }
+import ./record { Locked, Record }
 import ./report
 import ./simulator { Simulator }
 
@@ -124,13 +124,13 @@ fn Setup.load(options: Options) -> Setup {
     (existing, history) = record.open(file.path())
   }
 
-  var book = existing.take() else panic("the record has been opened")
+  locked = existing.take() else panic("the record has been opened")
   settled = apply_decisions(edit history, decisions)
   ledger = opening_ledger(history, licenses, today)
   carryover = Carryover(history, manifest, refile)
 
   // Nothing is written until all the checks have passed.
-  book.begin()
+  var book = locked.begin()
   if not settled.is_empty() { book.add(settled) }
   Setup { consignments, ledger, simulator, carryover, record: book }
 }
@@ -149,7 +149,7 @@ fn Setup.file(edit self, pace: Pace) -> (Ledger, io.Error?) {
   }
 }
 
-fn open_if_exists(path: Path?) -> (Record?, History) {
+fn open_if_exists(path: Path?) -> (Locked?, History) {
   claim if succeeds and result.0 is none { identical(result.1, History()) }
 
   if path is some(given) and io.exists(given) { record.open(given) } else { (none, History()) }

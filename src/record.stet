@@ -82,11 +82,16 @@ pub fn create(path: Path) {
   io.save_new(path, Header {}.text()) catch io.Error { reason: :exists, .. } {}
 }
 
-// No other run can open the record until this is dropped. `end` is the same file, opened to append.
-pub type Record { path: Path, file: io.File, end: OpenFile, header: Header }
+// A record that can be added to, which only `Locked.begin` gives out. `appender` is a second handle
+// on the same file, whose writes always go to its end.
+pub type Record { path: Path, file: io.File, appender: OpenFile, header: Header }
+
+// A record that has been read, and not yet written to. No other run can open it until this, or the
+// `Record` that it becomes, is dropped.
+pub type Locked { record: Record }
 
 // Reads the record, and doesn't change it.
-pub fn open(path: Path) -> (Record, History) {
+pub fn open(path: Path) -> (Locked, History) {
   file = io.open_to_write(path, create: false)
   file.lock(0s) catch io.Error { reason: :busy, .. } {
     fail Unusable { path: file.name, problem: :in_use }
@@ -100,21 +105,31 @@ pub fn open(path: Path) -> (Record, History) {
     else fail Unusable { path: file.name, problem: :damaged }
   if has_joined_record(file, header) { fail Unusable { path: file.name, problem: :joined } }
 
-  end = match FileControl.open_append(:path(path), 0o666) {
+  appender = match FileControl.open_append(:path(path), 0o666) {
     :ok(opened) => opened
     :failed(reason) => fail file.error(reason)
   }
 
-  (Record { path, file, end, header }, history)
+  (Locked { record: Record { path, file, appender, header } }, history)
 }
 
 // Shows that the record can be written, and clears up after a run that was killed or that failed.
-// This has to come before `add`.
-pub fn Record.begin(self) {
-  io.sync_parent(@path)
+pub fn Locked.begin(take self) -> Record {
+  Locked { record } = take self
+  io.sync_parent(record.path)
 
   // After a failed sync, the header on the disk may still count what's about to be cut off.
-  write_header(@file, @header)
+  write_header(record.file, record.header)
+  record.try_growing()
+  record
+}
+
+// Writes one byte beyond the entries, and cuts it off along with any unfinished write. A full disk
+// or a limit on size may let the header be rewritten, and yet take no more. This finds that out
+// while the run can still be refused.
+fn Record.try_growing(self) {
+  // The byte would land on the header of a record that has been joined on since `open`. That would
+  // damage it, and hide it from `cut_back`.
   if has_joined_record(@file, @header) { fail @file.error(:changed) }
   {
     @file.write_at(@header.end(), "\n")
@@ -129,6 +144,8 @@ fn write_header(file: io.File, header: Header) {
   file.sync()
 }
 
+// Cuts off all that lies beyond the entries. A record can be joined on at any time, so this looks
+// for one at the last moment, even if the caller has just done so.
 fn cut_back(file: io.File, header: Header) {
   if has_joined_record(file, header) { fail file.error(:changed) }
   file.resize(header.end())
@@ -147,7 +164,7 @@ pub fn Record.add(edit self, entries: [Entry]) {
   header = @header.after(lines)
   {
     // Unlike a write at an offset, this can't land on something that has just been joined on.
-    if FileControl.append(@end, lines) is :failed(reason) { fail @file.error(reason) }
+    if FileControl.append(@appender, lines) is :failed(reason) { fail @file.error(reason) }
     if @file.size() != header.end() { fail @file.error(:changed) }
     @file.sync()
     write_header(@file, header)
@@ -165,18 +182,23 @@ fn Record.check_unchanged(self) {
   if not is_named or ours.size != @header.end() { fail @file.error(:changed) }
 }
 
-// Takes back a write that failed, through a new handle, since one whose sync has failed can't write
-// any more. If this fails too, the record still opens, but the failure that's returned says that it
-// may have changed.
+// Takes back a write that failed, and returns the failure to report. If that fails too, the record
+// still opens, but the user has to be told that it may have changed.
 fn Record.undo(self, failure: io.Error) -> io.Error {
-  {
-    file = io.open_to_write(@path, create: false)
-    if not file.stat().is_same_file(@file.stat()) { return failure }
-    if file.read_exact(0, header_size) != @header.text().bytes { write_header(file, @header) }
-    cut_back(file, @header)
-  } catch _ {
-    return io.Error { ..failure, path: "{failure.path} (the last write may remain)" }
-  }
-
+  @restore() catch _ { return with_note(failure, "the last write may remain") }
   failure
+}
+
+// This takes a new handle, since one whose sync has failed can't write any more.
+fn Record.restore(self) {
+  file = io.open_to_write(@path, create: false)
+  if not file.stat().is_same_file(@file.stat()) { return }
+  if file.read_exact(0, header_size) != @header.text().bytes { write_header(file, @header) }
+  cut_back(file, @header)
+}
+
+// An `io.Error` has no field for a message. Its `path` is only text to show, and by the library's
+// own convention ends with a note in parentheses if the reason doesn't say enough.
+fn with_note(failure: io.Error, note: Str) -> io.Error {
+  io.Error { ..failure, path: "{failure.path} ({note})" }
 }

@@ -3,11 +3,15 @@ import ./samples { filed_entry, history_of, settled_entry }
 
 with Fs, Disk, FileInfo, FileControl = FakeDisk.new()
 
+fn begun_record() -> Record {
+  (locked, _) = open("book")
+  locked.begin()
+}
+
 // Opens the record, which it creates if need be, and adds the entries.
 fn append(entries: [Entry]) {
   create("book")
-  var (record, _) = open("book")
-  record.begin()
+  var record = begun_record()
   record.add(entries)
 }
 
@@ -130,8 +134,7 @@ test "a power cut at any point keeps all that was added, and the rest is whole o
 test "a write or a sync that fails leaves the record as it was" {
   append([filed_entry("A", 5)])
   before = io.read("book")
-  var (record, _) = open("book")
-  record.begin()
+  var record = begun_record()
   Fs.failing_changes = [each(0..4)]
   expect record.add([filed_entry("B", 5)]) fails io.Error { .. }
   expect io.read("book") == before
@@ -140,15 +143,15 @@ test "a write or a sync that fails leaves the record as it was" {
 test "a start that fails leaves the record as it was" {
   append([filed_entry("A", 5)])
   before = io.read("book")
-  (record, _) = open("book")
+  (locked, _) = open("book")
   Fs.failing_changes = [each(0..6)]
-  expect record.begin() fails io.Error { path: "book", .. }
+  expect locked.begin() fails io.Error { path: "book", .. }
   expect io.read("book") == before
 }
 
 test "a write that can't be taken back is admitted, and the record still opens" {
   append([filed_entry("A", 5)])
-  var (record, _) = open("book")
+  var record = begun_record()
   Fs.failing_changes = [3, 0]
   expect record.add([filed_entry("B", 5)]) fails io.Error {
     path: "book (the last write may remain)",
@@ -161,8 +164,7 @@ test "a write that can't be taken back is admitted, and the record still opens" 
 
 test "nothing is added once the record has been removed, replaced or emptied" {
   create("book")
-  var (record, _) = open("book")
-  record.begin()
+  var record = begun_record()
   match each("removed", "replaced", "emptied") {
     "removed" => io.remove("book")
     "replaced" => io.save("book", io.read("book"))
@@ -175,9 +177,9 @@ test "nothing is added once the record has been removed, replaced or emptied" {
 test "a start that fails doesn't cut off a record that has been joined on meanwhile" {
   append([filed_entry("A", 5)])
   other = io.read("book")
-  (record, _) = open("book")
+  (locked, _) = open("book")
   Fs.write_file("book", other + other)
   Fs.failing_changes = [each(0..6)]
-  expect record.begin() fails io.Error { .. }
+  expect locked.begin() fails io.Error { .. }
   expect io.read("book") == other + other
 }
