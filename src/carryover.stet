@@ -1,11 +1,15 @@
 // What earlier runs mean for this one: what's left of the licenses, and what's still to be filed.
 import time { Date }
 import ./cargo { Consignment, License, Line }
+import ./customs { Answer }
 import ./declaration { Declaration, Part, SplitLine }
 import ./history { Entry, History, PastFiling, SavedLine, Settled }
-import ./input { Decision, Invalid }
+import ./invalid { Invalid }
 import ./ledger { Filing, Ledger }
 import ./merging { merge_rows }
+
+// An answer that came after the run that made the filing. It's never a query.
+pub data Decision { consignment: Text, filing: Int, answer: Answer }
 
 // Settles the open filings that the decisions name, and returns the entries for the record.
 pub fn apply_decisions(edit history: History, decisions: [Decision]) -> List<Entry> {

@@ -3,15 +3,11 @@ import csv
 import time { Date }
 import unicode
 import ./cargo { Consignment, License, Line, PositiveQuantity, Quantity, Value }
+import ./carryover { Decision }
 import ./customs { Answer }
 import ./history { History }
+import ./invalid { Invalid }
 import ./simulator { Reply, Simulator }
-
-pub data Invalid { message: Text }
-
-pub Invalid is Shown {
-  fn text(self) -> Text { @message }
-}
 
 // An id, a product code or an origin, as it was typed.
 type Code = Text where not unicode.trim(it).is_empty(), "can't be blank"
@@ -220,9 +216,6 @@ pub fn read_answers(
 type AcceptOrReject = accept | reject
 
 data DecisionRow is csv.Csv { consignment: Code, filing: Int, answer: AcceptOrReject, note: Text }
-
-// An answer that came after the run that made the filing. It's never a query.
-pub data Decision { consignment: Text, filing: Int, answer: Answer }
 
 pub fn read_decisions(text: Str, history: History = History()) -> List<Decision> {
   var decisions = List<Decision>(), seen = Set<(Text, Int)>()

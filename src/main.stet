@@ -14,6 +14,7 @@ import ./customs { Customs }
 import ./dispatch { Jobs, Pace }
 import ./history { History }
 import ./input
+import ./invalid { Invalid }
 import ./ledger { Ledger }
 import ./merging { merge_manifest }
 import ./record { Locked, Record }
@@ -162,7 +163,7 @@ fn InputFile.read(file: cli.File) -> InputFile {
 }
 
 fn InputFile.parse<T: Owned, E: Shown>(self, parse: fn(Str) -> T fails E) -> T {
-  parse(@text) catch e { fail input.Invalid { message: "\"{@name}\": {e}" } }
+  parse(@text) catch e { fail Invalid { message: "\"{@name}\": {e}" } }
 }
 
 fn report_error(exit_code: u8, message: Str) -> u8 {

@@ -1,6 +1,6 @@
 // Makes one line of a consignment's rows that have the same product and origin.
 import ./cargo { Consignment, Line, Money }
-import ./input { Invalid }
+import ./invalid { Invalid }
 
 // A product and an origin.
 type Goods = (Text, Text)
