@@ -4,6 +4,7 @@ import time { Date }
 import unicode
 import ./cargo { Consignment, License, Line, PositiveQuantity, Quantity, Value }
 import ./carryover { Decision }
+import ./csv_rows { next_row, read_header, read_rows }
 import ./customs { Answer }
 import ./history { History }
 import ./invalid { Invalid }
@@ -48,45 +49,6 @@ fn read_consignment_id(typed: Str, line: Size?, history: History) -> Text {
   read_id(typed, line, id => history.latest.has(id))
 }
 
-// Two lone quotes, such as ditto marks, make one cell of all that's between them. That's valid CSV.
-fn check_no_hidden_row(cells: [Text], line: Size) {
-  for cell in cells {
-    if (cell.has('\n') or cell.has('\r')) and cell.count(",") >= cells.size - 1 {
-      problem = "a cell has a line break and enough commas to hide a row"
-      fail Invalid { message: "{problem}, so look for a stray quote or ditto mark, on line {line}" }
-    }
-  }
-}
-
-fn any_cells(_reader: csv.Reader) {}
-
-// Returns each row with the number of its line. `check_cells` sees the row as it was typed.
-fn read_rows<Row: csv.Csv + Owned>(
-  text: Str,
-  check_cells: fn(csv.Reader) fails Invalid = any_cells,
-) -> List<(Size, Row)> {
-  var reader = csv.named_reader(text, ',')
-  check_no_hidden_row(reader.names, reader.line)
-  reader.rename_columns(name => name.trim().lower_ascii())
-
-  // Without this, a file with one row and no header would pass for an empty one.
-  for column in csv.column_names<Row>() {
-    if not reader.names.has(column) {
-      fail Invalid { message: "the header has no {column} column" }
-    }
-  }
-
-  var rows = List<(Size, Row)>()
-  while reader.next() {
-    check_no_hidden_row(reader.row, reader.line)
-    if reader.row.all(cell => cell.is_blank()) { continue }  // Spreadsheets export such rows.
-    rows.push((reader.line, reader.decode<Row>(csv.RecordOptions { trim_cells: true })))
-    check_cells(reader)
-  }
-
-  rows
-}
-
 type YesOrNo = yes | no
 
 data ManifestRow is csv.Csv {
@@ -100,7 +62,8 @@ data ManifestRow is csv.Csv {
 
 const digits = ascii_set("0123456789")
 
-// 1.200 fits a Value, but the carrier may have meant 1,200.
+// 1.200 fits a Value, but the carrier may have meant 1,200. Only the cell as it was typed shows
+// that.
 fn check_places(reader: csv.Reader) {
   value = reader.get("value") else panic("a manifest has that column")
   places = value.cut('.').1 else return
@@ -109,6 +72,16 @@ fn check_places(reader: csv.Reader) {
       message: "value: must be a number with at most 2 decimal places, on line {reader.line}",
     }
   }
+}
+
+fn read_manifest_rows(text: Str) -> List<(Size, ManifestRow)> {
+  var reader = read_header<ManifestRow>(text), rows = List<(Size, ManifestRow)>()
+  while next_row<ManifestRow>(edit reader) is some(row) {
+    check_places(reader)
+    rows.push((reader.line, row))
+  }
+
+  rows
 }
 
 // Rows with the same id make one consignment, which stands where the first of them does.
@@ -120,7 +93,7 @@ pub fn read_manifest(text: Str, history: History = History()) -> List<Consignmen
   }
 
   var lines = Map<Text, List<Line>>()
-  for (line, row) in read_rows<ManifestRow>(text, check_places) {
+  for (line, row) in read_manifest_rows(text) {
     invariant every listed, _ in lines { is_visible(listed) or history.latest.has(listed) }
 
     id = read_consignment_id(row.consignment, line, history)
