@@ -6,7 +6,7 @@ import ./cargo { Consignment, License, Line, PositiveQuantity, Quantity, Value }
 import ./carryover { Decision }
 import ./csv_rows { next_row, read_header, read_rows }
 import ./customs { Answer }
-import ./history { History }
+import ./ids { is_visible, normalize, read_id }
 import ./invalid { Invalid }
 import ./simulator { Reply, Simulator }
 
@@ -16,37 +16,15 @@ type Code = Text where not unicode.trim(it).is_empty(), "can't be blank"
 // Codes with semicolons between them.
 type Codes = Text where not code_set(it).is_empty(), "can't be blank"
 
-fn normalize(code: Str) -> Text { unicode.trim(code).upper_ascii() }
-
 fn code_set(codes: Str) -> Set<Text> {
   Set.of(codes.split(';').map(normalize).filter(code => not code.is_empty()))
 }
 
-// Such a character would make a new id that looks just like another.
-fn is_invisible(c: Char) -> Bool {
-  unicode.category(c) is :control or unicode.is_default_ignorable(c) or (c.is_space() and c != ' ')
-}
-
-pub spec fn is_visible(id: Str) -> Bool {
-  every c in id.chars { not is_invisible(c) }
-}
-
-// An id that the record already has is let through, so that nobody is locked out of a record.
-// `line` is none for --refile.
-fn read_id(typed: Str, line: Size?, is_recorded: fn(Str) -> Bool) -> Text {
+// Here and in each reader below, `is_recorded` says whether the run's record has an id.
+fn read_id_cell(cell: Str, line: Size, is_recorded: fn(Str) -> Bool) -> Text {
   claim if succeeds { is_visible(result) or is_recorded(result) }
 
-  id = normalize(typed)
-  c = id.char_list().first_where(is_invisible) else return id
-  if is_recorded(id) { return id }
-
-  problem = "an id has the invisible character U+{Int(c).hex(4).upper_ascii()}"
-  number = line else fail Invalid { message: "--refile: {problem}" }
-  fail Invalid { message: "{problem}, on line {number}" }
-}
-
-fn read_consignment_id(typed: Str, line: Size?, history: History) -> Text {
-  read_id(typed, line, id => history.latest.has(id))
+  read_id(cell, is_recorded) catch e { fail Invalid { message: "{e}, on line {line}" } }
 }
 
 type YesOrNo = yes | no
@@ -85,18 +63,16 @@ fn read_manifest_rows(text: Str) -> List<(Size, ManifestRow)> {
 }
 
 // Rows with the same id make one consignment, which stands where the first of them does.
-pub fn read_manifest(text: Str, history: History = History()) -> List<Consignment> {
+pub fn read_manifest(text: Str, is_recorded: fn(Str) -> Bool) -> List<Consignment> {
   claim if succeeds {
-    every consignment in result {
-      is_visible(consignment.id) or history.latest.has(consignment.id)
-    }
+    every consignment in result { is_visible(consignment.id) or is_recorded(consignment.id) }
   }
 
   var lines = Map<Text, List<Line>>()
   for (line, row) in read_manifest_rows(text) {
-    invariant every listed, _ in lines { is_visible(listed) or history.latest.has(listed) }
+    invariant every listed, _ in lines { is_visible(listed) or is_recorded(listed) }
 
-    id = read_consignment_id(row.consignment, line, history)
+    id = read_id_cell(row.consignment, line, is_recorded)
     lines.get_or_insert(id, []).push(Line {
       product: normalize(row.product),
       origin: normalize(row.origin),
@@ -117,18 +93,16 @@ data LicenseRow is csv.Csv {
   expires: Date,
 }
 
-pub fn read_licenses(text: Str, history: History = History()) -> List<License> {
+pub fn read_licenses(text: Str, is_recorded: fn(Str) -> Bool) -> List<License> {
   claim if succeeds {
-    every license in result { is_visible(license.id) or history.licenses.has(license.id) }
+    every license in result { is_visible(license.id) or is_recorded(license.id) }
   }
 
   var licenses = Map<Text, License>()
   for (line, row) in read_rows<LicenseRow>(text) {
-    invariant every _, listed in licenses {
-      is_visible(listed.id) or history.licenses.has(listed.id)
-    }
+    invariant every _, listed in licenses { is_visible(listed.id) or is_recorded(listed.id) }
 
-    id = read_id(row.license, line, given => history.licenses.has(given))
+    id = read_id_cell(row.license, line, is_recorded)
 
     // A repeated row would let a license's quantity be drawn twice.
     if licenses.has(id) {
@@ -160,12 +134,12 @@ data AnswerRow is csv.Csv {
 pub fn read_answers(
   text: Str,
   consignments: [Consignment],
-  history: History = History(),
+  is_recorded: fn(Str) -> Bool,
 ) -> Simulator {
   known = Set.of(consignments.map(consignment => consignment.id))
   var replies = Map<Text, Reply>()
   for (line, row) in read_rows<AnswerRow>(text) {
-    id = read_consignment_id(row.consignment, line, history)
+    id = read_id_cell(row.consignment, line, is_recorded)
     if not known.has(id) {
       fail Invalid { message: "{id} isn't in the manifest, on line {line}" }
     }
@@ -190,10 +164,10 @@ type AcceptOrReject = accept | reject
 
 data DecisionRow is csv.Csv { consignment: Code, filing: Int, answer: AcceptOrReject, note: Text }
 
-pub fn read_decisions(text: Str, history: History = History()) -> List<Decision> {
+pub fn read_decisions(text: Str, is_recorded: fn(Str) -> Bool) -> List<Decision> {
   var decisions = List<Decision>(), seen = Set<(Text, Int)>()
   for (line, row) in read_rows<DecisionRow>(text) {
-    id = read_consignment_id(row.consignment, line, history)
+    id = read_id_cell(row.consignment, line, is_recorded)
     if not seen.add((id, row.filing)) {
       fail Invalid { message: "filing {row.filing} of {id} is listed again, on line {line}" }
     }
@@ -207,16 +181,4 @@ pub fn read_decisions(text: Str, history: History = History()) -> List<Decision>
   }
 
   decisions
-}
-
-pub fn read_refile(ids: [Text], consignments: [Consignment], history: History) -> Set<Text> {
-  known = Set.of(consignments.map(consignment => consignment.id))
-  refile = Set.of(ids.map(id => read_consignment_id(id, none, history)))
-  for id in refile {
-    if not known.has(id) {
-      fail Invalid { message: "--refile names {id}, which isn't in the manifest" }
-    }
-  }
-
-  refile
 }

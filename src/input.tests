@@ -3,9 +3,11 @@ import ./samples { cheese_consignments, license_for, line_of }
 const manifest_header = "consignment,product,origin,quantity,value,needs_license\n"
 const licenses_header = "license,products,origins,quantity,expires\n"
 
+fn none_recorded(_id: Str) -> Bool { false }
+
 test "a consignment's rows needn't be together, and codes ignore case and spaces" {
   rows = "b,Cheese,ch,5,1.5,yes\r\nA,TEA,CH,7,0,no\r\n,,,,,\r\n B , BEEF ,CH, 2 ,100.00,yes\r\n"
-  expect read_manifest(manifest_header + rows) == [
+  expect read_manifest(manifest_header + rows, none_recorded) == [
     Consignment { id: "B", lines: [line_of("CHEESE", 5, 1.50), line_of("BEEF", 2)] },
     Consignment { id: "A", lines: [Line { ..line_of("TEA", 7, 0), needs_license: false }] },
   ]
@@ -14,11 +16,11 @@ test "a consignment's rows needn't be together, and codes ignore case and spaces
 test "a license lists its codes between semicolons, and columns are found by name" {
   text =
     "Expires,License,Products,Origins,Quantity,Holder\n2027-03-31,l-1,cheese; butter;,ch,0,Ann\n"
-  expect read_licenses(text) == [license_for("L-1", ["CHEESE", "BUTTER"], 0)]
+  expect read_licenses(text, none_recorded) == [license_for("L-1", ["CHEESE", "BUTTER"], 0)]
 }
 
 fn manifest_problem(row: Str) -> Text {
-  _ = read_manifest(manifest_header + row) catch e { return "{e}" }
+  _ = read_manifest(manifest_header + row, none_recorded) catch e { return "{e}" }
   "none"
 }
 
@@ -34,7 +36,7 @@ test manifest_problem {
 }
 
 fn licenses_problem(rows: Str) -> Text {
-  _ = read_licenses(licenses_header + rows) catch e { return "{e}" }
+  _ = read_licenses(licenses_header + rows, none_recorded) catch e { return "{e}" }
   "none"
 }
 
@@ -46,15 +48,22 @@ test licenses_problem {
 }
 
 test "a file may have no rows, but it needs its header" {
-  expect read_manifest(manifest_header).is_empty()
-  expect read_manifest("") fails Invalid { message: "the header has no consignment column" }
-  expect read_manifest("A,TEA,CH,1,2,no\n") fails Invalid {
+  expect read_manifest(manifest_header, none_recorded).is_empty()
+  expect read_manifest("", none_recorded) fails Invalid {
+    message: "the header has no consignment column",
+  }
+
+  expect read_manifest("A,TEA,CH,1,2,no\n", none_recorded) fails Invalid {
     message: "the header has no consignment column",
   }
 }
 
 fn answers(rows: Str) -> Simulator {
-  read_answers("consignment,answer,delay_ms,note\n{rows}", cheese_consignments([1, 1, 1]))
+  read_answers(
+    "consignment,answer,delay_ms,note\n{rows}",
+    cheese_consignments([1, 1, 1]),
+    none_recorded,
+  )
 }
 
 test "each answer has its delay and its note" {
@@ -73,7 +82,7 @@ test "an answer has to be the only one for a consignment in the manifest" {
 }
 
 fn decisions(rows: Str) -> List<Decision> {
-  read_decisions("consignment,filing,answer,note\n{rows}")
+  read_decisions("consignment,filing,answer,note\n{rows}", none_recorded)
 }
 
 test "a decision accepts or rejects one filing, which is only named once" {
@@ -90,52 +99,9 @@ test "a decision accepts or rejects one filing, which is only named once" {
 
 // ## Invisible characters
 
-// These are from Unicode's own lists: category Cc, White_Space and Default_Ignorable_Code_Point.
-const invisible_ranges: List<(Int, Int)> = [
-  (0x0000, 0x001f),
-  (0x007f, 0x009f),
-  (0x00a0, 0x00a0),
-  (0x1680, 0x1680),
-  (0x2000, 0x200a),
-  (0x2028, 0x2029),
-  (0x202f, 0x202f),
-  (0x205f, 0x205f),
-  (0x3000, 0x3000),
-  (0x00ad, 0x00ad),
-  (0x034f, 0x034f),
-  (0x061c, 0x061c),
-  (0x115f, 0x1160),
-  (0x17b4, 0x17b5),
-  (0x180b, 0x180f),
-  (0x200b, 0x200f),
-  (0x202a, 0x202e),
-  (0x2060, 0x206f),
-  (0x3164, 0x3164),
-  (0xfe00, 0xfe0f),
-  (0xfeff, 0xfeff),
-  (0xffa0, 0xffa0),
-  (0xfff0, 0xfff8),
-  (0x1bca0, 0x1bca3),
-  (0x1d173, 0x1d17a),
-  (0xe0000, 0xe0fff),
-]
-
-test "of all characters, just those are invisible" {
-  var found = List<Int>(), listed = List<Int>()
-  for code in 0..=0x10ffff {
-    if Char.of(u32(code)) is some(c) and is_invisible(c) { found.push(code) }
-  }
-
-  for (first, last) in invisible_ranges {
-    for code in first..=last { listed.push(code) }
-  }
-
-  expect found == listed.sorted()
-}
-
 test "an id may have letters of any kind and plain spaces, and any white space around it" {
   text = manifest_header + "\u{a0}\tÉ 2\u{3000},TEA\u{200b},C\u{a0}H,1,1,no\n"
-  [consignment] = read_manifest(text) else panic("there's one row")
+  [consignment] = read_manifest(text, none_recorded) else panic("there's one row")
   expect consignment.id == "É 2"
   expect consignment.lines[0].product == "TEA\u{200b}" and consignment.lines[0].origin == "C\u{a0}H"
   expect decisions("A,1,reject,No\u{200e}")[0].answer == :rejected("No\u{200e}")
@@ -158,7 +124,7 @@ test "a value is read as it's written if it has up to two places, and is otherwi
     row = "A,TEA,CH,1,{padding}{sign}{whole}.{digits.map(digit => "{digit}").join("")}{padding},no"
     if digits.size <= 2 {
       cents = Int(whole) * 100 + (digits.get(0) else 0) * 10 + (digits.get(1) else 0)
-      expect read_manifest(manifest_header + row)[0].lines[0].value.units == cents
+      expect read_manifest(manifest_header + row, none_recorded)[0].lines[0].value.units == cents
     } else {
       expect manifest_problem(row)
         == "value: must be a number with at most 2 decimal places, on line 2"

@@ -6,17 +6,18 @@ import io
 import sockets
 import system
 import tasks
-import time { Date }
 import zone
 import ./cargo { Consignment }
 import ./carryover { Carryover, apply_decisions, opening_ledger }
 import ./customs { Customs }
-import ./dispatch { Jobs, Pace }
+import ./dispatch { Pace }
 import ./history { History }
+import ./ids { is_visible }
 import ./input
 import ./invalid { Invalid }
 import ./ledger { Ledger }
 import ./merging { merge_manifest }
+import ./options { Options }
 import ./record { Locked, Record }
 import ./report
 import ./simulator { Simulator }
@@ -28,43 +29,6 @@ const all_cleared: u8 = 0
 const some_held_up: u8 = 1
 const bad_input: u8 = 2
 const write_failed: u8 = 3
-
-type Wait = Duration where it > 0s, "has to be longer than 0s"
-
-// Files a ship's consignments with a simulated customs service, drawing down import licenses.
-data Options {
-  manifest: cli.File,       // CSV: consignment, product, origin, quantity, value, needs_license
-  licenses: cli.File,       // CSV: license, products, origins, quantity, expires
-  date: Date?,              // the date of filing, if it isn't today
-  merge: Bool,              // file a consignment's rows of the same product and origin as one line
-  jobs: Jobs = 8,           // how many filings to wait for at once
-  timeout: Wait = 30s,      // how long to wait for each answer
-  deadline: Wait?,          // stop and report after this long
-  answers: cli.File?,       // what customs says, as CSV: consignment, answer, delay_ms, note
-  seed: Int?,               // without --answers, customs makes them up from this number, or from 0
-  record: cli.File?,        // keep every filing and answer in this file, from one run to the next
-  decisions: cli.File?,     // later answers, as CSV: consignment, filing, answer, note
-  refile: List<Text> = [],  // file this rejected consignment again, though it hasn't changed
-}
-  where answers is none or seed is none, "--answers and --seed can't be used together",
-    refile.is_empty() or record is not none, "--refile needs --record",
-    decisions is none or record is not none, "--decisions needs --record"
-
-Options is cli.Cli {
-  manifest as "MANIFEST", licenses as "LICENSES", jobs as "-j --jobs", refile as "--refile ID"
-}
-
-fn Options.read() -> Options {
-  options = cli.read<Options>("clear-ship", reject_repeats: true)
-
-  // That only covers the options that take a value.
-  words = Env.args().map(word => "{word}")
-  if words[..words.find("--") else words.size].count(word => word == "--merge") > 1 {
-    fail cli.invalid("clear-ship", "--merge was given twice")
-  }
-
-  options
-}
 
 // `consignments` have the lines to file. `carryover` and `record` are none without --record.
 data Setup {
@@ -79,14 +43,14 @@ fn Setup.load(options: Options) -> Setup {
   // No id with an invisible character is filed or drawn on, unless the record already has it.
   claim if succeeds {
     every consignment in result.consignments {
-      input.is_visible(consignment.id)
+      is_visible(consignment.id)
         or (result.carryover is some(earlier) and earlier.history.latest.has(consignment.id))
     }
   }
 
   claim if succeeds {
     every license in result.ledger.licenses {
-      input.is_visible(license.id)
+      is_visible(license.id)
         or (result.carryover is some(earlier) and earlier.history.licenses.has(license.id))
     }
   }
@@ -99,11 +63,11 @@ fn Setup.load(options: Options) -> Setup {
   decisions_file = options.decisions.map(InputFile.read)
   var (existing, history) = open_if_exists(options.record?.path())
 
-  manifest = manifest_file.parse(text => input.read_manifest(text, history))
+  manifest = manifest_file.parse(text => input.read_manifest(text, id => history.latest.has(id)))
   consignments = if options.merge { merge_manifest(manifest) } else { manifest }
-  licenses = licenses_file.parse(text => input.read_licenses(text, history))
+  licenses = licenses_file.parse(text => input.read_licenses(text, id => history.licenses.has(id)))
   simulator = if answers_file is some(answers) {
-    answers.parse(text => input.read_answers(text, consignments, history))
+    answers.parse(text => input.read_answers(text, consignments, id => history.latest.has(id)))
   } else {
     Simulator.from_seed(options.seed else 0, consignments)
   }
@@ -111,9 +75,9 @@ fn Setup.load(options: Options) -> Setup {
   today = options.date else zone.local(system.time_zone()).to_local(Clock.now()).date
   file = options.record
     else return Setup { consignments, ledger: Ledger(licenses, today), simulator }
-  refile = input.read_refile(options.refile, consignments, history)
+  refile = options.refile_ids(consignments, id => history.latest.has(id))
   decisions = if decisions_file is some(listed) {
-    listed.parse(text => input.read_decisions(text, history))
+    listed.parse(text => input.read_decisions(text, id => history.latest.has(id)))
   } else {
     []
   }
