@@ -55,7 +55,7 @@ fn is_news(decision: Decision, history: History) -> Bool {
 }
 
 // `due` has the ids of the manifest's consignments that this run is to file.
-pub data Carryover { history: History = History(), due: Set<Text> = Set() }
+pub data Carryover { history: History, due: Set<Text> }
 
 // The manifest has its rows as they stand, so what's due can't depend on --merge.
 pub fn Carryover.new(
@@ -105,6 +105,11 @@ pub fn Carryover.new(
   }
 
   Carryover { history, due }
+}
+
+// Returns the consignment's last filing in the record, unless this run is to file it again.
+pub fn Carryover.standing_filing(self, id: Str) -> read PastFiling? {
+  if @due.has(id) { none } else { @history.latest.get(id) }
 }
 
 // Fails if a consignment that customs may have accepted has changed since.

@@ -3,9 +3,10 @@ import unicode { Align }
 import ./allocation { Share }
 import ./cargo { Consignment, License, Line, Quantity }
 import ./carryover { Carryover }
+import ./customs { Answer }
 import ./declaration { Declaration }
-import ./history { History }
-import ./ledger { Filing, Ledger }
+import ./history { PastFiling }
+import ./ledger { Ledger }
 
 // A quantity for each license that has any, by its position.
 type Totals { by_license: Map<Size, Quantity> = Map() }
@@ -60,25 +61,21 @@ fn add_up(ledger: Ledger) -> (Totals, Totals) {
 }
 
 // `carryover` is none for a run with no record.
-pub fn render(
-  consignments: [Consignment],
-  ledger: Ledger,
-  carryover: read Carryover? = none,
-) -> Text {
-  earlier = carryover else Carryover {}
+pub fn render(consignments: [Consignment], ledger: Ledger, carryover: read Carryover?) -> Text {
   (accepted, unanswered) = add_up(ledger)
   cleared = consignments.count(consignment => ledger.has_cleared(consignment.id))
   total = consignments.size.with_noun("consignment", "consignments")
   "Cleared {cleared.with_commas()} of {total} on {ledger.today}.\n"
-    + (if carryover is none { "" } else { filed_line(ledger, earlier) })
+    + filed_line(ledger, carryover)
     + cleared_table(consignments, ledger)
-    + held_table(consignments, ledger, unanswered, earlier)
-    + still_open_table(consignments, ledger, earlier.history)
+    + held_table(consignments, ledger, unanswered, carryover)
+    + still_open_table(consignments, ledger, carryover)
     + balance_table(ledger, accepted, unanswered)
 }
 
-fn filed_line(ledger: Ledger, earlier: Carryover) -> Text {
-  filed = earlier.due.count(id => ledger.filings.has(id))
+fn filed_line(ledger: Ledger, carryover: read Carryover?) -> Text {
+  due = carryover?.due else return ""
+  filed = due.count(id => ledger.filings.has(id))
   "Filed {filed.with_commas()} in this run.\n"
 }
 
@@ -114,23 +111,33 @@ fn cleared_table(consignments: [Consignment], ledger: Ledger) -> Text {
   section(header, rows, [:left, :right, :left, :left, :right, :right])
 }
 
+// How a filing stands, whether it's from this run or an earlier one.
+data Status { number: Int, answer: Answer?, is_interrupted: Bool }
+
+fn Status.of(past: PastFiling) -> Status {
+  Status { number: past.number, answer: past.answer, is_interrupted: past.is_interrupted }
+}
+
+// Returns none if the consignment was to be filed in this run, and wasn't.
+fn status_of(id: Str, ledger: Ledger, carryover: read Carryover?) -> Status? {
+  if carryover?.standing_filing(id) is some(past) { return Status.of(past) }
+
+  filing = try ledger.filings.get(id)
+  number = carryover?.history.next_number(id) else 1
+  Status { number, answer: filing.answer, is_interrupted: false }
+}
+
 fn held_table(
   consignments: [Consignment],
   ledger: Ledger,
   unanswered: Totals,
-  earlier: Carryover = Carryover {},
+  carryover: read Carryover?,
 ) -> Text {
   var rows = List<List<Text>>()
   for consignment in consignments {
     id = consignment.id
-    if ledger.filings.get(id) is some(filing) {
-      if why_not_accepted(filing, ledger.licenses, earlier.history) is some(why) {
-        rows.push([id, why])
-      }
-    } else if not earlier.due.has(id)
-        and earlier.history.latest.get(id) is some(last)
-        and last.answer is some(:rejected(note)) {
-      rows.push([id, numbered(last.number, with_note("rejected", note))])
+    if status_of(id, ledger, carryover) is some(status) {
+      if why_not_accepted(id, status, ledger) is some(why) { rows.push([id, why]) }
     } else {
       for why in why_not_filed(consignment, ledger, unanswered) { rows.push([id, why]) }
     }
@@ -139,9 +146,14 @@ fn held_table(
   section(["Held up", "Reason"], rows, [])
 }
 
-fn still_open_table(consignments: [Consignment], ledger: Ledger, history: History) -> Text {
+fn still_open_table(
+  consignments: [Consignment],
+  ledger: Ledger,
+  carryover: read Carryover?,
+) -> Text {
+  latest = carryover?.history.latest else return ""
   var open = Map<Text, Size>()
-  for id, past in history.latest {
+  for id, past in latest {
     if past.is_open() { open[id] = past.position }
   }
 
@@ -149,7 +161,7 @@ fn still_open_table(consignments: [Consignment], ledger: Ledger, history: Histor
 
   var rows = List<List<Text>>()
   for entry in open.entry_list().sorted_by(entry => entry.value) {
-    why = why_not_accepted(ledger.filings[entry.key], ledger.licenses, history)
+    why = why_not_accepted(entry.key, Status.of(latest[entry.key]), ledger)
       else panic("an open filing isn't accepted")
     rows.push([entry.key, why])
   }
@@ -157,30 +169,21 @@ fn still_open_table(consignments: [Consignment], ledger: Ledger, history: Histor
   section(["Still open", "Reason"], rows, [])
 }
 
-fn why_not_accepted(filing: Filing, licenses: [License], history: History) -> Text? {
-  id = filing.declaration.consignment
-
-  // A filing in the ledger is from an earlier run, unless the last one there was rejected.
-  (number, is_interrupted) = if history.latest.get(id) is some(past) and not past.is_rejected() {
-    (past.number, past.is_interrupted)
-  } else {
-    (history.next_number(id), false)
-  }
-
-  silence = if is_interrupted {
+fn why_not_accepted(id: Str, status: Status, ledger: Ledger) -> Text? {
+  silence = if status.is_interrupted {
     "interrupted, so ask customs whether it arrived"
   } else {
     "no answer from customs"
   }
 
-  reason = match filing.answer {
+  reason = match status.answer {
     some(:accepted) => return none
     some(:rejected(note)) => with_note("rejected", note)
-    some(:queried(note)) => with_note("queried", note) + holdings(filing.declaration, licenses)
-    none => silence + holdings(filing.declaration, licenses)
+    some(:queried(note)) => with_note("queried", note) + holdings(id, ledger)
+    none => silence + holdings(id, ledger)
   }
 
-  numbered(number, reason)
+  numbered(status.number, reason)
 }
 
 fn numbered(number: Int, reason: Str) -> Text {
@@ -191,10 +194,11 @@ fn with_note(answer: Str, note: Str) -> Text {
   if note.is_empty() { answer } else { "{answer} ({note})" }
 }
 
-fn holdings(declaration: Declaration, licenses: [License]) -> Text {
+// The ledger has every open filing, even an earlier run's.
+fn holdings(id: Str, ledger: Ledger) -> Text {
   var held = Totals {}
-  held.add(declaration)
-  amounts = held.by_license.map((license, quantity) => "{quantity} of {licenses[license].id}")
+  held.add(ledger.filings[id].declaration)
+  amounts = held.by_license.map((at, quantity) => "{quantity} of {ledger.licenses[at].id}")
   if amounts.is_empty() { "" } else { "; holds {amounts.join(", ")}" }
 }
 

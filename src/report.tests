@@ -11,7 +11,7 @@ test "each consignment is shown as cleared or with what holds it up" {
   ledger.enter_answer("C1", :queried("Which cheese?"))
   ledger.enter_answer("C3", :rejected(""))
 
-  expect render(consignments, ledger) == """
+  expect render(consignments, ledger, none) == """
     Cleared 1 of 6 consignments on 2027-03-01.
 
     Cleared  Line  Product  Origin  Quantity  Value  License
@@ -52,7 +52,7 @@ test "every line that lacks a license is explained" {
 }
 
 test "an empty ship has just a summary" {
-  expect render([], Ledger([], today)) == "Cleared 0 of 0 consignments on 2027-03-01.\n"
+  expect render([], Ledger([], today), none) == "Cleared 0 of 0 consignments on 2027-03-01.\n"
 }
 
 test "a queried filing of goods that need no license holds nothing" {
@@ -60,7 +60,8 @@ test "a queried filing of goods that need no license holds nothing" {
   var ledger = Ledger([], today)
   expect ledger.reserve(consignment) is :made(_)
   ledger.enter_answer("A", :queried(""))
-  expect held_table([consignment], ledger, Totals {}) == "\nHeld up  Reason\nA        queried\n"
+  expect held_table([consignment], ledger, Totals {}, none)
+    == "\nHeld up  Reason\nA        queried\n"
 }
 
 test "with a record, each reason has its filing's number, and other ships' open filings are listed" {
