@@ -6,17 +6,14 @@ import io
 import sockets
 import system
 import tasks
-import zone
 import ./cargo { Consignment }
 import ./carryover { Carryover, apply_decisions, opening_ledger }
 import ./customs { Customs }
 import ./dispatch { Pace }
 import ./history { History }
 import ./ids { is_visible }
-import ./input
-import ./invalid { Invalid }
+import ./input_files { InputFiles, Inputs }
 import ./ledger { Ledger }
-import ./merging { merge_manifest }
 import ./options { Options }
 import ./record { Locked, Record }
 import ./report
@@ -57,30 +54,13 @@ fn Setup.load(options: Options) -> Setup {
 
   // The record says which ids are allowed, so it's opened before the files are parsed. They're read
   // first, so that a slow pipe keeps no other run out.
-  manifest_file = InputFile.read(options.manifest)
-  licenses_file = InputFile.read(options.licenses)
-  answers_file = options.answers.map(InputFile.read)
-  decisions_file = options.decisions.map(InputFile.read)
+  files = InputFiles.read(options)
   var (existing, history) = open_if_exists(options.record?.path())
+  Inputs { manifest, consignments, licenses, simulator, today, refile, decisions } =
+    files.parse(options, id => history.latest.has(id), id => history.licenses.has(id))
 
-  manifest = manifest_file.parse(text => input.read_manifest(text, id => history.latest.has(id)))
-  consignments = if options.merge { merge_manifest(manifest) } else { manifest }
-  licenses = licenses_file.parse(text => input.read_licenses(text, id => history.licenses.has(id)))
-  simulator = if answers_file is some(answers) {
-    answers.parse(text => input.read_answers(text, consignments, id => history.latest.has(id)))
-  } else {
-    Simulator.from_seed(options.seed else 0, consignments)
-  }
-
-  today = options.date else zone.local(system.time_zone()).to_local(Clock.now()).date
   file = options.record
     else return Setup { consignments, ledger: Ledger(licenses, today), simulator }
-  refile = options.refile_ids(consignments, id => history.latest.has(id))
-  decisions = if decisions_file is some(listed) {
-    listed.parse(text => input.read_decisions(text, id => history.latest.has(id)))
-  } else {
-    []
-  }
 
   if existing is none {
     // A new record would refuse any decision, and a run that's refused mustn't create one.
@@ -118,16 +98,6 @@ fn open_if_exists(path: Path?) -> (Locked?, History) {
   claim if succeeds and result.0 is none { identical(result.1, History()) }
 
   if path is some(given) and io.exists(given) { record.open(given) } else { (none, History()) }
-}
-
-data InputFile { name: Text, text: Text }
-
-fn InputFile.read(file: cli.File) -> InputFile {
-  InputFile { name: "{file.path()}", text: io.read_text(file.path()) }
-}
-
-fn InputFile.parse<T: Owned, E: Shown>(self, parse: fn(Str) -> T fails E) -> T {
-  parse(@text) catch e { fail Invalid { message: "\"{@name}\": {e}" } }
 }
 
 fn report_error(exit_code: u8, message: Str) -> u8 {

@@ -1,6 +1,8 @@
 // The command line.
 import cli
+import system
 import time { Date }
+import zone
 import ./cargo { Consignment }
 import ./dispatch { Jobs }
 import ./ids { read_id }
@@ -41,6 +43,11 @@ pub fn Options.read() -> Options {
   }
 
   options
+}
+
+// Fails if there's no --date, and the local time zone isn't known.
+pub fn Options.filing_date(self) -> Date {
+  @date else zone.local(system.time_zone()).to_local(Clock.now()).date
 }
 
 // Returns the ids that --refile names. `is_recorded` says whether the run's record has an id.
