@@ -11,6 +11,17 @@ import ./merging { merge_rows }
 // An answer that came after the run that made the filing. It's never a query.
 pub data Decision { consignment: Text, filing: Int, answer: Answer }
 
+fn Decision.subject(self) -> Text { "filing {@filing} of {@consignment}" }
+
+fn not_in_record(decision: Decision) -> Invalid {
+  Invalid { message: "--decisions names {decision.subject()}, which isn't in the record" }
+}
+
+// A record that's still to be created has no filing for a decision to name.
+pub fn check_no_decisions(decisions: [Decision]) {
+  if decisions.first() is some(decision) { fail not_in_record(decision) }
+}
+
 // Settles the open filings that the decisions name, and returns the entries for the record.
 pub fn apply_decisions(edit history: History, decisions: [Decision]) -> List<Entry> {
   // An acceptance or a rejection is final, and no filing is lost or has its lines changed.
@@ -37,9 +48,8 @@ pub fn apply_decisions(edit history: History, decisions: [Decision]) -> List<Ent
 
 // Returns false if the decision repeats what's recorded, and fails if it goes against that.
 fn is_news(decision: Decision, history: History) -> Bool {
-  named = "filing {decision.filing} of {decision.consignment}"
   if not 1 <= decision.filing < history.next_number(decision.consignment) {
-    fail Invalid { message: "--decisions names {named}, which isn't in the record" }
+    fail not_in_record(decision)
   }
 
   last = history.latest[decision.consignment]
@@ -48,7 +58,7 @@ fn is_news(decision: Decision, history: History) -> Bool {
   was_rejected = decision.filing < last.number or last.is_rejected()
   if was_rejected != (decision.answer is :rejected(_)) {
     recorded = if was_rejected { "rejected" } else { "accepted" }
-    fail Invalid { message: "--decisions contradicts {named}, which was {recorded}" }
+    fail Invalid { message: "--decisions contradicts {decision.subject()}, which was {recorded}" }
   }
 
   false

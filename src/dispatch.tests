@@ -221,11 +221,7 @@ test "however tasks are delayed and the run ends, customs gets every filing in t
 
 with Fs, Disk, FileInfo, FileControl = FakeDisk.new()
 
-fn new_record() -> Record {
-  record.create("book")
-  (locked, _) = record.open("book")
-  locked.begin()
-}
+fn new_record() -> Record { record.create("book").locked.begin() }
 
 // Returns the ledger, and whether the record could be written to the end.
 fn run_on_record(ship: Ship, pace: Pace, edit book: Record) -> (Ledger, Bool) {
@@ -239,7 +235,7 @@ fn run_on_record(ship: Ship, pace: Pace, edit book: Record) -> (Ledger, Bool) {
 // Returns what the record has after a power cut, which has to include all that customs received.
 fn check_record_survives(ship: Ship, seed: Int) -> History {
   Disk.restart(seed)
-  (_, history) = record.open("book")
+  history = record.open_if_exists("book")?.history else panic("the record is gone")
   for declaration in Audit.books().received {
     expect history.latest.get(declaration.consignment)?.lines
       == Filed.of(declaration, ship.licenses()).lines

@@ -77,11 +77,6 @@ fn ends_with_header(line: [u8]) -> Bool {
   numbers.all(byte => byte.is_digit() or byte == ' ')
 }
 
-// The record appears whole or not at all. If another run has just made one, that stays.
-pub fn create(path: Path) {
-  io.save_new(path, Header {}.text()) catch io.Error { reason: :exists, .. } {}
-}
-
 // A record that can be added to, which only `Locked.begin` gives out. `appender` is a second handle
 // on the same file, whose writes always go to its end.
 pub type Record { path: Path, file: io.File, appender: OpenFile, header: Header }
@@ -90,8 +85,21 @@ pub type Record { path: Path, file: io.File, appender: OpenFile, header: Header 
 // `Record` that it becomes, is dropped.
 pub type Locked { record: Record }
 
+pub data Opened { locked: Locked, history: History }
+
+pub fn open_if_exists(path: Path) -> Opened? {
+  if io.exists(path) { open(path) } else { none }
+}
+
+// The record appears whole or not at all. If another run has just made one, that stays, so the
+// history may not be empty.
+pub fn create(path: Path) -> Opened {
+  io.save_new(path, Header {}.text()) catch io.Error { reason: :exists, .. } {}
+  open(path)
+}
+
 // Reads the record, and doesn't change it.
-pub fn open(path: Path) -> (Locked, History) {
+fn open(path: Path) -> Opened {
   file = io.open_to_write(path, create: false)
   file.lock(0s) catch io.Error { reason: :busy, .. } {
     fail Unusable { path: file.name, problem: :in_use }
@@ -110,7 +118,7 @@ pub fn open(path: Path) -> (Locked, History) {
     :failed(reason) => fail file.error(reason)
   }
 
-  (Locked { record: Record { path, file, appender, header } }, history)
+  Opened { locked: Locked { record: Record { path, file, appender, header } }, history }
 }
 
 // Shows that the record can be written, and clears up after a run that was killed or that failed.

@@ -3,15 +3,9 @@ import ./samples { filed_entry, history_of, settled_entry }
 
 with Fs, Disk, FileInfo, FileControl = FakeDisk.new()
 
-fn begun_record() -> Record {
-  (locked, _) = open("book")
-  locked.begin()
-}
-
 // Opens the record, which it creates if need be, and adds the entries.
 fn append(entries: [Entry]) {
-  create("book")
-  var record = begun_record()
+  var record = create("book").locked.begin()
   record.add(entries)
 }
 
@@ -20,13 +14,13 @@ fn problem() -> Problem? {
   none
 }
 
-fn filed_ids() -> List<Text> { open("book").1.latest.keys() }
+fn filed_ids() -> List<Text> { open("book").history.latest.keys() }
 
 test "each run finds what the earlier ones added" {
   entries = [filed_entry("A", 5), settled_entry("A", :queried("Why?\n\"é\"")), filed_entry("B", 6)]
   append(entries[..2])
   append(entries[2..])
-  expect open("book").1 == history_of(entries)
+  expect open("book").history == history_of(entries)
 }
 
 test "a record that the first version wrote still opens" {
@@ -36,7 +30,8 @@ test "a record that the first version wrote still opens" {
     `{"settled":{"consignment":"A","answer":{"rejected":"No"}}}`,
   ]
   io.save("book", lines.join("\n") + "\n")
-  expect open("book").1 == history_of([filed_entry("A", 5), settled_entry("A", :rejected("No"))])
+  expect open("book").history
+    == history_of([filed_entry("A", 5), settled_entry("A", :rejected("No"))])
 }
 
 test "a file that isn't a record is refused, even an empty one" {
@@ -90,7 +85,7 @@ test "a write that's cut off anywhere still opens, unless a record is joined on 
   for at in 0..=unfinished.size {
     left = saved + unfinished[..at]
     Fs.write_file("book", left)
-    expect open("book").1.latest["A"].answer == :queried(note)
+    expect open("book").history.latest["A"].answer == :queried(note)
 
     for joined in [other, other.replace("\n", "\r\n"), other + `{"filed":`] {
       Fs.write_file("book", concat([left, joined]))
@@ -105,8 +100,7 @@ test "entries that contradict each other are damage" {
 }
 
 test "only one run at a time can have the record" {
-  create("book")
-  first = open("book")
+  first = create("book")
   expect problem() == :in_use
   _ = take first
   expect problem() is none
@@ -134,7 +128,7 @@ test "a power cut at any point keeps all that was added, and the rest is whole o
 test "a write or a sync that fails leaves the record as it was" {
   append([filed_entry("A", 5)])
   before = io.read("book")
-  var record = begun_record()
+  var record = open("book").locked.begin()
   Fs.failing_changes = [each(0..4)]
   expect record.add([filed_entry("B", 5)]) fails io.Error { .. }
   expect io.read("book") == before
@@ -143,15 +137,15 @@ test "a write or a sync that fails leaves the record as it was" {
 test "a start that fails leaves the record as it was" {
   append([filed_entry("A", 5)])
   before = io.read("book")
-  (locked, _) = open("book")
+  opened = open("book")
   Fs.failing_changes = [each(0..6)]
-  expect locked.begin() fails io.Error { path: "book", .. }
+  expect opened.locked.begin() fails io.Error { path: "book", .. }
   expect io.read("book") == before
 }
 
 test "a write that can't be taken back is admitted, and the record still opens" {
   append([filed_entry("A", 5)])
-  var record = begun_record()
+  var record = open("book").locked.begin()
   Fs.failing_changes = [3, 0]
   expect record.add([filed_entry("B", 5)]) fails io.Error {
     path: "book (the last write may remain)",
@@ -163,8 +157,7 @@ test "a write that can't be taken back is admitted, and the record still opens" 
 }
 
 test "nothing is added once the record has been removed, replaced or emptied" {
-  create("book")
-  var record = begun_record()
+  var record = create("book").locked.begin()
   match each("removed", "replaced", "emptied") {
     "removed" => io.remove("book")
     "replaced" => io.save("book", io.read("book"))
@@ -177,9 +170,9 @@ test "nothing is added once the record has been removed, replaced or emptied" {
 test "a start that fails doesn't cut off a record that has been joined on meanwhile" {
   append([filed_entry("A", 5)])
   other = io.read("book")
-  (locked, _) = open("book")
+  opened = open("book")
   Fs.write_file("book", other + other)
   Fs.failing_changes = [each(0..6)]
-  expect locked.begin() fails io.Error { .. }
+  expect opened.locked.begin() fails io.Error { .. }
   expect io.read("book") == other + other
 }
