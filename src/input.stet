@@ -82,7 +82,10 @@ pub fn read_manifest(text: Str, is_recorded: fn(Str) -> Bool) -> List<Consignmen
     })
   }
 
-  lines.map((id, its_lines) => Consignment { id, lines: its_lines })
+  var consignments = List<Consignment>()
+  for id, its_lines in take lines { consignments.push(Consignment { id, lines: its_lines }) }
+
+  consignments
 }
 
 data LicenseRow is csv.Csv {
