@@ -46,4 +46,4 @@ An open filing is one that's queried or has no answer.
 - An amended license keeps its recorded filings, even if it no longer covers their goods. A license that only rejected filings used may be dropped.
 - A decision that repeats a rejection keeps the first note.
 - An empty file isn't a record.
-- If the record can't be written during a run, or another is joined on, the answers to filings that were already sent are still waited for and reported. The next run shows those filings as interrupted.
+- A join during a run counts as a failed write. If a write fails, the answers to filings that were already sent are still waited for and reported. The next run shows those filings as interrupted.
